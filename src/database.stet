@@ -1,0 +1,31 @@
+// The tables, and how accounts are kept.
+import server/db
+import server/idempotency_sql
+import server/members_sql
+import server/session_sql
+
+pub const accounts: members_sql.Accounts = members_sql.Accounts {}
+
+pub type Migrations {}
+
+// At startup the server runs any of these that it hasn't run before. To change a table, add a step
+// at the end, and never edit one that has run.
+pub Migrations is db.Schema {
+  steps = [
+    // Another app has another id, so neither starts on the other's database.
+    db.app_id("bc881fbcd26c4f23"),
+    members_sql.create_table,
+    session_sql.create_table,
+    idempotency_sql.create_table,
+    db.step(
+      "create_class",
+      """
+        create table class (
+          id bigserial primary key,
+          teacher_id text not null references st_member,
+          name text not null);
+        create index class_by_teacher on class (teacher_id, id)
+        """,
+    ),
+  ]
+}

@@ -30,12 +30,12 @@ pub fn is_mastered_after(history: [Answer], fact: Fact) -> Bool {
 
   var student = Progress {}
   for at, answer in history {
-    invariant agrees(student.card(fact).quick_days, history[..at], fact)
+    invariant agrees(student.card(fact, 0).quick_days, history[..at], fact)
 
     student.record(answer)
   }
 
-  spec days = student.card(fact).quick_days
+  spec days = student.card(fact, 0).quick_days
   prove if days.size >= 3 {
     are_three_days_of_recall(history, fact, days[0], days[1], days[2])
   }

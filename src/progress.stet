@@ -1,4 +1,5 @@
-// What one student has shown that they know. Nothing here reads the clock or the database.
+// What one student has shown that they know, and when each fact comes back. Nothing here reads the
+// clock or the database.
 import ./facts { Fact, Family }
 
 // A calendar day in the school's time zone, counted from 1970.
@@ -20,27 +21,103 @@ pub fn Answer.outcome(self) -> Outcome {
 
 pub const days_to_master = 3
 
-// What's kept about one fact. `quick_days` has the first days on which it was answered quickly.
-pub data Card { quick_days: List<Day> = [] }
+// The days between a fact's reviews double each time that it's recalled, from the first to the
+// longest.
+const first_gap = 2
+const longest_gap = 64
+
+pub type Gap = Int where 0 <= it <= longest_gap
+
+// What's kept about one fact.
+pub data Card {
+  due: Day,
+  gap: Gap = 0,
+  missed_on: Day? = none,      // Its last wrong or slow answer, until it's recalled on a later day.
+  quick_days: List<Day> = [],  // The first days on which it was answered quickly.
+}
 
 pub fn Card.is_mastered(self) -> Bool { @quick_days.size >= days_to_master }
 
 fn Card.after(self, outcome: Outcome, today: Day) -> Card {
+  // However well a fact is known, it isn't put off for good.
+  claim result.due <= today + 64
+
   var next = copy self
-  if outcome is :quick and not @is_mastered() { _ = next.quick_days.push_unique(today) }
+  match outcome {
+    :wrong => {
+      next.due = min(@due, today)
+      next.gap = 0
+      next.missed_on = today
+    }
+    :slow => {
+      next.due = today + 1
+      next.gap = @gap / 2
+      next.missed_on = today
+    }
+    :quick => {
+      if not @is_mastered() { _ = next.quick_days.push_unique(today) }
+      if @missed_on == today {
+        // The student may only be repeating the solution that they were just shown.
+        next.due = today + 1
+      } else {
+        // Practice ahead of time restarts the gap, but doesn't widen it.
+        next.gap = (if @due <= today { 2 * @gap } else { @gap }).clamp(first_gap, longest_gap)
+        next.due = today + next.gap
+        next.missed_on = none
+      }
+    }
+  }
+
   next
+}
+
+pub proof fn misses_come_back_sooner(card: Card, today: Day) {
+  claim card.after(:wrong, today).due < card.after(:slow, today).due
+  claim card.after(:slow, today).due <= card.after(:quick, today).due
+  claim if card.missed_on != today { card.after(:slow, today).due < card.after(:quick, today).due }
 }
 
 // Has a card for each fact that the student has answered.
 pub data Progress { cards: Map<Fact, Card> = Map() }
 
-pub fn Progress.card(self, fact: Fact) -> Card { @cards.get(fact) else Card {} }
-
-pub fn Progress.record(edit self, answer: Answer) {
-  @cards[answer.fact] = @card(answer.fact).after(answer.outcome(), answer.day)
+// A fact that has never been answered is due at once.
+pub fn Progress.card(self, fact: Fact, today: Day) -> Card {
+  @cards.get(fact) else Card { due: today }
 }
 
-pub fn Progress.has_mastered(self, fact: Fact) -> Bool { @card(fact).is_mastered() }
+// A family is reviewed whole, as soon as any of its facts is due. So this is each fact's next
+// review too.
+pub fn Progress.next_review(self, family: Family, today: Day) -> Day {
+  claim every fact in family.facts() { result <= @card(fact, today).due }
+  claim any fact in family.facts() { result == @card(fact, today).due }
+
+  family.facts().map(fact => @card(fact, today).due).min() else panic("a family has facts")
+}
+
+pub fn Progress.record(edit self, answer: Answer) {
+  // A wrong answer never makes any fact's next review later.
+  claim every fact: Fact {
+    if answer.given != answer.fact.solution() {
+      @next_review(fact.family(), answer.day) <= (old self).next_review(fact.family(), answer.day)
+    }
+  }
+
+  // The whole family comes back the same day after a wrong answer, and by the next after a slow
+  // one.
+  claim if answer.given != answer.fact.solution() {
+    @next_review(answer.fact.family(), answer.day) <= answer.day
+  }
+
+  claim if answer.took_ms > answer.limit_ms {
+    @next_review(answer.fact.family(), answer.day) <= answer.day + 1
+  }
+
+  @cards[answer.fact] = @card(answer.fact, answer.day).after(answer.outcome(), answer.day)
+}
+
+pub fn Progress.has_mastered(self, fact: Fact) -> Bool {
+  @cards.get(fact) is some(card) and card.is_mastered()
+}
 
 pub fn Progress.has_mastered_family(self, family: Family) -> Bool {
   claim result == every fact: Fact {
@@ -48,4 +125,8 @@ pub fn Progress.has_mastered_family(self, family: Family) -> Bool {
   }
 
   family.facts().all(fact => @has_mastered(fact))
+}
+
+pub fn Progress.is_shaky(self, family: Family) -> Bool {
+  family.facts().any(fact => @cards.get(fact) is some(card) and card.missed_on is not none)
 }

@@ -49,3 +49,47 @@ test "a family is mastered only with all of its facts" {
   for day in 4..=6 { answer_family(edit student, family, :quick, day) }
   expect student.has_mastered_family(family)
 }
+
+fn due_after(history: [(Outcome, Day)]) -> Day { after(history).card(fact("3+5"), 0).due }
+
+test "the gap doubles with each recall, up to 64 days" {
+  family = fact("3+5").family()
+  var student = Progress {}, today = 0, gaps = List<Int>()
+  for _ in 0..7 {
+    answer_family(edit student, family, :quick, today)
+    gaps.push(student.next_review(family, today) - today)
+    today = student.next_review(family, today)
+  }
+
+  expect gaps == [2, 4, 8, 16, 32, 64, 64]
+}
+
+test "practice ahead of time doesn't widen the gap" {
+  expect due_after([(:quick, 0), (:quick, 0), (:quick, 0)]) == 2
+  expect due_after([(:quick, 0), (:quick, 1)]) == 3
+}
+
+test "a wrong answer starts the gaps again, and a slow one halves them" {
+  known: List<(Outcome, Day)> = [(:quick, 0), (:quick, 2), (:quick, 6)]
+  expect due_after(known + [(:quick, 14)]) == 30
+  expect due_after(known + [(:slow, 14), (:quick, 15)]) == 23
+  expect due_after(known + [(:wrong, 14), (:quick, 15)]) == 17
+}
+
+test "a wrong answer leaves an overdue fact overdue, and brings a later one forward" {
+  expect due_after([(:quick, 0), (:wrong, 1000)]) == 2
+  expect due_after([(:quick, 0), (:wrong, 1)]) == 1
+}
+
+test "a missed family stays shaky until it's recalled on a later day" {
+  family = fact("3+5").family()
+  var student = after([(each(:wrong, :slow), 0)])
+  answer_family(edit student, family, :quick, 0)
+  expect student.is_shaky(family) and student.next_review(family, 0) == 1
+  answer_family(edit student, family, :quick, 1)
+  expect not student.is_shaky(family) and student.next_review(family, 1) == 3
+}
+
+test "a family stays due until each of its facts has been answered" {
+  expect after([(:quick, 5)]).next_review(fact("3+5").family(), 5) == 5
+}

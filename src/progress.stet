@@ -130,3 +130,7 @@ pub fn Progress.has_mastered_family(self, family: Family) -> Bool {
 pub fn Progress.is_shaky(self, family: Family) -> Bool {
   family.facts().any(fact => @cards.get(fact) is some(card) and card.missed_on is not none)
 }
+
+pub fn Progress.has_started(self, family: Family) -> Bool {
+  family.facts().any(fact => @cards.has(fact))
+}

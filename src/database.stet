@@ -1,6 +1,7 @@
 // The tables, and how accounts are kept.
 import server/db
 import server/idempotency_sql
+import server/jobs_sql
 import server/members_sql
 import server/session_sql
 
@@ -27,5 +28,7 @@ pub Migrations is db.Schema {
         create index class_by_teacher on class (teacher_id, id)
         """,
     ),
+    members_sql.create_reset_table,
+    jobs_sql.create_calls_table,
   ]
 }

@@ -1,14 +1,90 @@
-// Teachers' accounts.
-import server/http { Anyone, NoLimit, Request, Response }
-import server/members
+// Teachers' accounts. The admin invites each teacher with a code, and they choose their password.
+import error
+import json { Json }
+import server/account { Password }
+import server/auth
+import server/db { Tx }
+import server/http { Anyone, NoLimit, Request, Response, SignedIn, Staff }
+import server/members { Member }
+import server/members_sql
+import server/password_reset
 import server/verbs { Verbs }
 import ./database { accounts }
 
 pub fn add_routes(edit router: http.Router<Text>) {
-  router.with(members.slow, group => group.write("POST /login", log_in))
+  router.write("POST /logout", log_out)
+  router.read("GET /teachers", list_teachers)
+  router.change("DELETE /teachers/:id", remove_teacher)
+
+  // A code is never stored, so a retry can't be sent the same one.
+  router.change("POST /teachers", invite, key: :ignored)
+  router.change_after("POST /teachers/:id/reset", find_teacher, invite_again, key: :ignored)
+
+  // These hash a password, so they get a longer time limit. The library limits guesses itself.
+  router.with(members.slow, group => {
+    group.write("POST /login", log_in)
+    group.write("POST /join", join)
+    group.write("POST /password", change_password)
+  })
 }
 
-// server/members limits guesses itself.
 fn log_in(_: Anyone<NoLimit>, request: Request) -> Response {
   members.log_in_by_name(request, accounts)
+}
+
+fn log_out(teacher: SignedIn<Text>, request: Request) -> Response {
+  members.log_out(request, teacher, accounts)
+}
+
+data NewTeacher is Json { name: Text }
+
+fn invite(admin: Staff<Text>, edit tx: Tx, new: NewTeacher) -> Response {
+  code = auth.new_token()
+  invited =
+    password_reset.invite_by_hand(edit tx, new.name, code, members.as_staff(admin), accounts)
+  invited.to_response(201).with_token("code", code)
+}
+
+fn find_teacher(_: Staff<Text>, take _key: http.CallKey, id: Text) -> Member {
+  error.found(members_sql.get(id))
+}
+
+// For a forgotten or a stolen password. It stops working at once, and so do the sessions.
+fn invite_again(admin: Staff<Text>, edit tx: Tx, teacher: Member) -> Response {
+  members.set_password(
+    edit tx,
+    teacher.id,
+    members.no_password(),
+    members.as_staff(admin),
+    accounts,
+  )
+  invite(admin, edit tx, NewTeacher { name: teacher.name })
+}
+
+data Join is Json { code: Text, password: Password }
+
+fn join(_: Anyone<NoLimit>, request: Request, form: Join) -> Response {
+  password_reset.finish(request, form.code, form.password, accounts, (_, _) => http.empty(204))
+}
+
+data NewPassword is Json { old_password: Password, password: Password }
+
+fn change_password(teacher: SignedIn<Text>, request: Request, form: NewPassword) -> Response {
+  members.new_password(
+    request,
+    teacher,
+    form.old_password,
+    form.password,
+    accounts,
+    (_, member) => member.to_response(),
+  )
+}
+
+data Teachers is Json { items: List<Member> }
+
+fn list_teachers(_: Staff<Text>) -> Teachers { Teachers { items: members_sql.list().items } }
+
+// A class's foreign key refuses this with 409 while the teacher still has the class.
+fn remove_teacher(admin: Staff<Text>, edit tx: Tx, id: Text) {
+  members.remove_account(edit tx, id, members.as_staff(admin), accounts)
 }

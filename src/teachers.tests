@@ -12,9 +12,67 @@ pub fn logged_in(name: Str) -> TestClient {
   as_user(name).with_login(try_login(name, "{name}'s password"))
 }
 
+fn try_join(code: Str, password: Str) -> Reply {
+  anonymous().post("/join", json.object().put("code", code).put("password", password).finish())
+}
+
+pub data Teacher { id: Text, client: TestClient }
+
+pub fn new_teacher(name: Str) -> Teacher {
+  invited = logged_in("admin").post("/teachers", json.object().put("name", name).finish())
+  expect try_join(invited.text_at("code"), "{name}'s password").status() == 204
+  Teacher { id: invited.text_at("id"), client: logged_in(name) }
+}
+
 test "the admin logs in with the password from the settings" {
   with_server(() => {
     expect try_login("admin", "admin's password").status() == 200
     expect try_login("admin", "a wrong guess").status() == 401
+  })
+}
+
+test "only the admin invites, and a code works once" {
+  with_server(() => {
+    code = logged_in("admin").post("/teachers", `{"name":"ann"}`).text_at("code")
+    expect try_join("a guess", "ann's password").status() == 403
+    expect try_join(code, "ann's password").status() == 204
+    expect try_join(code, "a thief's password").status() == 403
+    expect logged_in("admin").post("/teachers", `{"name":"ann"}`).status() == 409
+    expect logged_in("admin").get("/teachers").text_at("items.1.name") == "ann"
+    expect logged_in("ann").post("/teachers", `{"name":"bo"}`).status() == 403
+    expect logged_in("ann").get("/teachers").status() == 403
+  })
+}
+
+test "a reset shuts a teacher out until they use the new code" {
+  with_server(() => {
+    ann = new_teacher("ann")
+    code = logged_in("admin").post("/teachers/{ann.id}/reset", "").text_at("code")
+    expect ann.client.post("/logout", "").status() == 401
+    expect try_login("ann", "ann's password").status() == 401
+    expect try_join(code, "a better password").status() == 204
+    expect try_login("ann", "a better password").text_at("id") == ann.id
+  })
+}
+
+test "a teacher changes their password, and logs out" {
+  with_server(() => {
+    ann = new_teacher("ann").client
+    changed =
+      ann.post("/password", `{"old_password":"ann's password","password":"a better password"}`)
+    expect try_login("ann", "ann's password").status() == 401
+    again = as_user("ann").with_login(changed)
+    expect again.post("/logout", "").status() == 204
+    expect again.post("/logout", "").status() == 401
+  })
+}
+
+test "a teacher can be removed only if they have no class" {
+  with_server(() => {
+    (admin, ann, bo) = (logged_in("admin"), new_teacher("ann"), new_teacher("bo"))
+    _ = ann.client.post("/classes", `{"name":"2B"}`)
+    expect admin.delete("/teachers/{ann.id}").status() == 409
+    expect admin.delete("/teachers/{bo.id}").status() == 204
+    expect bo.client.post("/classes", `{"name":"2C"}`).status() == 401
   })
 }

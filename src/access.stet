@@ -1,12 +1,15 @@
 // Who is calling, and which rows they may reach. A statement takes each table from one of these
 // functions, so a handler can't forget whose rows they are.
 
+import error
 import sql
 import server/auth
-import server/http { SignedIn }
+import server/db { Tx }
+import server/http { SignedIn, Staff }
 import server/members_sql
 import server/row_ids
 import server/tables
+import server/verbs
 import ./database
 
 pub const admin_role = 1
@@ -27,4 +30,27 @@ pub Classes is row_ids.Table {
 pub fn classes_of(teacher: SignedIn<Text>) -> sql.Writable<Classes, sql.Everyone> {
   if teacher.role >= admin_role { return Classes.rows() }
   Classes.rows().restrict_to("teacher_id = {teacher.id}")
+}
+
+pub fn all_classes(_: Staff<Text>) -> sql.Writable<Classes, sql.Everyone> { Classes.rows() }
+
+// A class that the caller has been let into.
+pub check Classroom { pub readonly id: Int }
+
+pub fn Classroom.class(self) -> sql.Writable<Classes, sql.Everyone> {
+  Classes.rows().where("id = {@id}")
+}
+
+// The teacher of the class in the path, or the admin. Anyone else gets 404.
+pub check Teacher { pub readonly classroom: Classroom }
+
+data InClass { class_id: Int }
+
+pub Teacher is verbs.Caller<Text> {
+  checks = ["teaches the class"]
+
+  fn admit(take by: SignedIn<Text>, given: InClass, edit tx: Tx) -> Teacher {
+    id = error.found(tx.one<Int>("select id from {classes_of(by)} where id = {given.class_id}"))
+    Teacher { classroom: Classroom { id } }
+  }
 }

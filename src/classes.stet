@@ -1,23 +1,68 @@
 // Teachers manage their classes.
+import error
 import json { Json }
 import sql { Row }
-import server/db { Tx }
-import server/http { Created, SignedIn }
+import server/db { Page, Tx }
+import server/http { Created, SignedIn, Staff }
+import server/owned
 import server/row
 import server/row_ids { Id }
 import server/verbs { Verbs }
-import ./access { Classes }
+import ./access { Classes, Teacher }
 
-pub fn add_routes(edit router: http.Router<Text>) { router.change("POST /classes", add_class) }
+pub fn add_routes(edit router: http.Router<Text>) {
+  router.read("GET /classes", list_classes)
+  router.change("POST /classes", add_class)
+  router.change("PATCH /classes/:class_id", change_class)
+  router.change("DELETE /classes/:class_id", delete_class)
+  router.change("PUT /classes/:class_id/teacher", hand_over)
+}
 
-type Name = Text where not it.is_blank() and it.char_count() <= 100, "must have 1 to 100 characters"
+const max_classes_per_teacher = 200
 
-data Class is Json, Row { id: Id<Classes>, teacher_id: Text, name: Text }
-data NewClass is Json { name: Name }
+pub type Name = Text
+  where not it.is_blank() and it.char_count() <= 100, "must have 1 to 100 characters"
 
-fn add_class(teacher: SignedIn<Text>, edit tx: Tx, new: NewClass) -> Created<Class> {
+type TimeLimit = Int where it >= 1
+
+data Class is Json, Row { id: Id<Classes>, teacher_id: Text, name: Text, time_limit_ms: Int }
+
+// What a teacher chooses.
+data Choices is Json, Row { name: Name, time_limit_ms: TimeLimit = 3000 }
+
+fn list_classes(caller: SignedIn<Text>, paging: owned.Wanted<200>) -> Page<Class> {
+  db.page<Class>(access.classes_of(caller), "id", paging.page())
+}
+
+fn add_class(caller: SignedIn<Text>, edit tx: Tx, new: Choices) -> Created<Class> {
+  classes = access.classes_of(caller)
+  count = row.required(tx.one<Int>("select count(*) from {classes} where teacher_id = {caller.id}"))
+  if count >= max_classes_per_teacher { fail error.conflict(code: "too_many_classes") }
   Created(row.required(tx.execute_one<Class>("""
-    insert into {access.classes_of(teacher)} (teacher_id, name) values ({teacher.id}, {new.name})
-    returning *
+    insert into {classes} (teacher_id, name, time_limit_ms)
+    values ({caller.id}, {new.name}, {new.time_limit_ms}) returning *
     """)))
+}
+
+fn change_class(teacher: Teacher, edit tx: Tx, patch: http.Patch<Choices>) -> Class {
+  class = teacher.classroom.class()
+  chosen =
+    patch.applied_to(row.required(tx.one<Choices>("select name, time_limit_ms from {class}")))
+  row.required(tx.execute_one<Class>("""
+    update {class} set name = {chosen.name}, time_limit_ms = {chosen.time_limit_ms} returning *
+    """))
+}
+
+fn delete_class(teacher: Teacher, edit tx: Tx) {
+  tx.must_change("delete from {teacher.classroom.class()}")
+}
+
+data NewTeacher is Json { teacher_id: Text }
+
+// The foreign key refuses a teacher who doesn't exist.
+fn hand_over(admin: Staff<Text>, edit tx: Tx, class_id: Int, new: NewTeacher) -> Class {
+  error.found(tx.execute_one<Class>("""
+    update {access.all_classes(admin)} set teacher_id = {new.teacher_id} where id = {class_id}
+    returning *
+    """))
 }

@@ -1,6 +1,6 @@
 import server/scenarios { anonymous }
 import ./main { with_server }
-import ./teachers { logged_in }
+import ./teachers { logged_in, new_teacher }
 
 with scenarios
 
@@ -10,5 +10,42 @@ test "adding a class takes a login and a name" {
     expect admin.post("/classes", `{"name":"2B"}`).text_at("name") == "2B"
     expect admin.post("/classes", `{"name":" "}`).status() == 400
     expect anonymous().post("/classes", `{"name":"2B"}`).status() == 401
+  })
+}
+
+test "a change keeps the fields that it leaves out" {
+  with_server(() => {
+    ann = new_teacher("ann").client
+    expect ann.post("/classes", `{"name":"2B"}`).int_at("time_limit_ms") == 3000
+    expect ann.patch("/classes/1", `{"time_limit_ms":5000}`).text_at("name") == "2B"
+    expect ann.patch("/classes/1", `{"name":"3B"}`).int_at("time_limit_ms") == 5000
+    expect ann.patch("/classes/1", `{"time_limit_ms":0}`).status() == 400
+    expect ann.delete("/classes/1").status() == 204
+    expect ann.get("/classes").int_at("items.size") == 0
+  })
+}
+
+test "a class is its teacher's until the admin hands it over" {
+  with_server(() => {
+    (admin, ann, bo) = (logged_in("admin"), new_teacher("ann").client, new_teacher("bo"))
+    _ = ann.post("/classes", `{"name":"2B"}`)
+    expect admin.get("/classes").int_at("items.size") == 1
+    expect bo.client.get("/classes").int_at("items.size") == 0
+    expect bo.client.delete("/classes/1").status() == 404
+
+    to_bo = json.object().put("teacher_id", bo.id).finish()
+    expect bo.client.put("/classes/1/teacher", to_bo).status() == 403
+    expect admin.put("/classes/1/teacher", `{"teacher_id":"nobody"}`).status() == 409
+    expect admin.put("/classes/1/teacher", to_bo).status() == 200
+    expect ann.delete("/classes/1").status() == 404
+    expect bo.client.delete("/classes/1").status() == 204
+  })
+}
+
+test "a teacher has at most 200 classes" {
+  with_server(() => {
+    ann = new_teacher("ann").client
+    for _ in 0..200 { expect ann.post("/classes", `{"name":"2B"}`).status() == 201 }
+    expect ann.post("/classes", `{"name":"2B"}`).text_at("code") == "too_many_classes"
   })
 }

@@ -30,5 +30,9 @@ pub Migrations is db.Schema {
     ),
     members_sql.create_reset_table,
     jobs_sql.create_calls_table,
+    db.step(
+      "add_time_limit",
+      "alter table class add column time_limit_ms bigint not null default 3000 check (time_limit_ms > 0)",
+    ),
   ]
 }

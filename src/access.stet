@@ -54,3 +54,20 @@ pub Teacher is verbs.Caller<Text> {
     Teacher { classroom: Classroom { id } }
   }
 }
+
+pub type Students {}
+
+Students is tables.OfParent {
+  Parent = Classes
+  name = "student"
+  parent_column = "class_id"
+}
+
+pub Students is row_ids.Table {
+  Key = Int
+  fn column() -> row_ids.Column { Students.whole(Classes.whole()).ids_in("id") }
+}
+
+pub fn Classroom.students(self) -> sql.Writable<Students> {
+  Students.under(@class().as_parents()).writable().under_parent(@id)
+}

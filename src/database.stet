@@ -34,5 +34,15 @@ pub Migrations is db.Schema {
       "add_time_limit",
       "alter table class add column time_limit_ms bigint not null default 3000 check (time_limit_ms > 0)",
     ),
+    db.step(
+      "create_student",
+      """
+        create table student (
+          id bigserial primary key,
+          class_id bigint not null references class on delete cascade,
+          name text not null);
+        create index student_by_class on student (class_id, id)
+        """,
+    ),
   ]
 }

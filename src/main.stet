@@ -13,11 +13,13 @@ import server/session_sql
 import ./access
 import ./classes
 import ./database
+import ./students
 import ./teachers
 
 fn add_routes(edit router: http.Router<Text>) {
   teachers.add_routes(edit router)
   classes.add_routes(edit router)
+  students.add_routes(edit router)
   router.health("/healthz", () => true)
 }
 

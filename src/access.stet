@@ -3,6 +3,7 @@
 
 import error
 import sql
+import server/api_keys_sql
 import server/auth
 import server/db { Tx }
 import server/http { SignedIn, Staff }
@@ -15,8 +16,12 @@ import ./database
 pub const admin_role = 1
 
 pub fn sign_in(request: http.SignInRequest) -> auth.SignIn<Text> {
-  members_sql.identify_caller(request, database.accounts)
+  by_key = api_keys_sql.by_api_key(request.bearer(), members_sql.account_of)
+  if by_key is :unknown { members_sql.identify_caller(request, database.accounts) } else { by_key }
 }
+
+// A tablet's key works only on routes that have these options, and a teacher's session on the rest.
+pub const for_tablets: http.Options = http.Options { caller_kinds: ["device"] }
 
 pub type Classes {}
 Classes is tables.Shared { name = "class" }
@@ -42,7 +47,7 @@ pub fn Classroom.class(self) -> sql.Writable<Classes, sql.Everyone> {
 }
 
 // The teacher of the class in the path, or the admin. Anyone else gets 404.
-pub check Teacher { pub readonly classroom: Classroom }
+pub check Teacher { pub readonly signed_in: SignedIn<Text>, pub readonly classroom: Classroom }
 
 data InClass { class_id: Int }
 
@@ -51,8 +56,20 @@ pub Teacher is verbs.Caller<Text> {
 
   fn admit(take by: SignedIn<Text>, given: InClass, edit tx: Tx) -> Teacher {
     id = error.found(tx.one<Int>("select id from {classes_of(by)} where id = {given.class_id}"))
-    Teacher { classroom: Classroom { id } }
+    Teacher { signed_in: by, classroom: Classroom { id } }
   }
+}
+
+// To api_keys_sql a class is one device, which has a key for each tablet.
+pub fn Teacher.device_id(self) -> Text { "{@classroom.id}" }
+
+fn classroom_of_device(device_id: Str) -> Classroom {
+  Classroom { id: device_id.to_int() else panic("a device's id is its class's") }
+}
+
+// A tablet's class comes from its key, and never from the request.
+pub fn classroom_of(tablet: SignedIn<Text>) -> Classroom {
+  classroom_of_device(api_keys_sql.device_of(tablet))
 }
 
 pub type Students {}

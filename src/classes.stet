@@ -2,6 +2,7 @@
 import error
 import json { Json }
 import sql { Row }
+import server/api_keys_sql
 import server/db { Page, Tx }
 import server/http { Created, SignedIn, Staff }
 import server/owned
@@ -54,6 +55,7 @@ fn change_class(teacher: Teacher, edit tx: Tx, patch: http.Patch<Choices>) -> Cl
 }
 
 fn delete_class(teacher: Teacher, edit tx: Tx) {
+  api_keys_sql.revoke_device_keys(edit tx, teacher.device_id())
   tx.must_change("delete from {teacher.classroom.class()}")
 }
 

@@ -1,4 +1,5 @@
 // The tables, and how accounts are kept.
+import server/api_keys_sql
 import server/db
 import server/idempotency_sql
 import server/jobs_sql
@@ -44,5 +45,6 @@ pub Migrations is db.Schema {
         create index student_by_class on student (class_id, id)
         """,
     ),
+    api_keys_sql.create_table,
   ]
 }

@@ -14,12 +14,14 @@ import ./access
 import ./classes
 import ./database
 import ./students
+import ./tablets
 import ./teachers
 
 fn add_routes(edit router: http.Router<Text>) {
   teachers.add_routes(edit router)
   classes.add_routes(edit router)
   students.add_routes(edit router)
+  tablets.add_routes(edit router)
   router.health("/healthz", () => true)
 }
 

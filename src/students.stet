@@ -3,7 +3,7 @@ import error
 import json { Json }
 import sql { Row }
 import server/db { Tx }
-import server/http { Created }
+import server/http { Created, SignedIn }
 import server/row
 import server/row_ids { Id }
 import server/verbs { Verbs }
@@ -15,6 +15,7 @@ pub fn add_routes(edit router: http.Router<Text>) {
   router.change("POST /classes/:class_id/students", add_student)
   router.change("PATCH /classes/:class_id/students/:id", rename_student)
   router.change("DELETE /classes/:class_id/students/:id", remove_student)
+  router.with(access.for_tablets, group => group.read("GET /students", list_for_tablet))
 }
 
 const max_students_per_class = 200
@@ -27,6 +28,11 @@ pub fn roster(edit tx: Tx, classroom: Classroom) -> Roster {
 }
 
 fn list_students(teacher: Teacher, edit tx: Tx) -> Roster { roster(edit tx, teacher.classroom) }
+
+fn list_for_tablet(tablet: SignedIn<Text>) -> Roster {
+  classroom = access.classroom_of(tablet)
+  db.snapshot(tx => roster(edit tx, classroom))
+}
 
 data Named is Json { name: Name }
 

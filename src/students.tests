@@ -7,12 +7,12 @@ import ./teachers { new_teacher }
 with scenarios
 
 // A class and its teacher. `path` is the start of its routes.
-pub data TestClass { teacher: TestClient, path: Text }
+pub data TestClass { teacher_name: Text, teacher: TestClient, path: Text }
 
 pub fn new_class(teacher_name: Str) -> TestClass {
   teacher = new_teacher(teacher_name).client
   added = teacher.post("/classes", json.object().put("name", "{teacher_name}'s class").finish())
-  TestClass { teacher, path: "/classes/{added.int_at("id")}" }
+  TestClass { teacher_name, teacher, path: "/classes/{added.int_at("id")}" }
 }
 
 pub fn new_student(class: TestClass, name: Str) -> Int {

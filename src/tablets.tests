@@ -1,0 +1,58 @@
+import json
+import server/scenarios { TestClient, anonymous, as_user }
+import ./main { with_server }
+import ./students { TestClass, new_class, new_student }
+
+with scenarios
+
+pub data TestTablet { id: Text, client: TestClient }
+
+pub fn new_tablet(class: TestClass) -> TestTablet {
+  name = "{class.teacher_name}'s tablet"
+  body = json.object().put("name", name).put("password", "{class.teacher_name}'s password").finish()
+  added = class.teacher.post("{class.path}/tablets", body)
+  TestTablet { id: added.text_at("id"), client: as_user(name).with_login(added, token_at: "key") }
+}
+
+test "a tablet lists only its own class's students" {
+  with_server(() => {
+    (anns, bos) = (new_class("ann"), new_class("bo"))
+    _ = (new_student(anns, "Zoe"), new_student(bos, "Max"))
+    expect new_tablet(bos).client.get("/students").json_at("items") == `[{"id":2,"name":"Max"}]`
+    expect anonymous().get("/students").status() == 401
+  })
+}
+
+test "a tablet isn't a teacher, and a teacher isn't a tablet" {
+  with_server(() => {
+    class = new_class("ann")
+    tablet = new_tablet(class).client
+    expect tablet.get("{class.path}/students").status() == 401
+    expect tablet.post("/classes", `{"name":"2B"}`).status() == 401
+    expect class.teacher.get("/students").status() == 401
+  })
+}
+
+test "making a key takes the teacher's password" {
+  with_server(() => {
+    class = new_class("ann")
+    expect class.teacher.post("{class.path}/tablets", `{"name":"Red","password":"a wrong guess"}`)
+        .status()
+      == 403
+    expect class.teacher.get("{class.path}/tablets").int_at("items.size") == 0
+  })
+}
+
+test "a key ends when it's revoked, or with its class" {
+  with_server(() => {
+    (anns, bos) = (new_class("ann"), new_class("bo"))
+    (lost, kept) = (new_tablet(anns), new_tablet(anns))
+    expect bos.teacher.delete("{bos.path}/tablets/{lost.id}").status() == 404
+    expect anns.teacher.delete("{anns.path}/tablets/{lost.id}").status() == 204
+    expect lost.client.get("/students").status() == 401
+    expect kept.client.get("/students").status() == 200
+    expect anns.teacher.get("{anns.path}/tablets").text_at("items.0.id") == kept.id
+    expect anns.teacher.delete(anns.path).status() == 204
+    expect kept.client.get("/students").status() == 401
+  })
+}

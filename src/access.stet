@@ -72,6 +72,11 @@ pub fn classroom_of(tablet: SignedIn<Text>) -> Classroom {
   classroom_of_device(api_keys_sql.device_of(tablet))
 }
 
+// The same, for a change. Revoking the key then waits until that has been saved.
+pub fn lock_classroom_of(edit tx: Tx, tablet: SignedIn<Text>) -> Classroom {
+  classroom_of_device(api_keys_sql.lock_device(edit tx, tablet))
+}
+
 pub type Students {}
 
 Students is tables.OfParent {
@@ -87,4 +92,38 @@ pub Students is row_ids.Table {
 
 pub fn Classroom.students(self) -> sql.Writable<Students> {
   Students.under(@class().as_parents()).writable().under_parent(@id)
+}
+
+// A student who was found in the caller's class. Their answers can't be reached without one.
+pub check Enrolled { pub readonly id: Int, classroom: Classroom }
+
+// Another class's student gets 404, as if they didn't exist.
+pub fn Classroom.student(self, edit tx: Tx, id: Int) -> Enrolled {
+  found = error.found(tx.one<Int>("select id from {@students()} where id = {id}"))
+  Enrolled { id: found, classroom: Classroom { id: @id } }
+}
+
+pub type Answers {}
+
+Answers is tables.OfParent {
+  Parent = Students
+  name = "answer"
+  outlives = ["fact"]  // It names a fact, and not a row of card.
+  parent_column = "student_id"
+}
+
+pub fn Enrolled.answers(self) -> sql.Writable<Answers> {
+  Answers.under(@classroom.students().as_parents()).writable().under_parent(@id)
+}
+
+pub type Cards {}
+
+Cards is tables.OfParent {
+  Parent = Students
+  name = "card"
+  parent_column = "student_id"
+}
+
+pub fn Enrolled.cards(self) -> sql.Writable<Cards> {
+  Cards.under(@classroom.students().as_parents()).writable().under_parent(@id)
 }

@@ -46,5 +46,28 @@ pub Migrations is db.Schema {
         """,
     ),
     api_keys_sql.create_table,
+    db.step(
+      "create_answer_and_card",
+      """
+        create table answer (
+          student_id bigint not null references student on delete cascade,
+          id text not null,
+          fact text not null,
+          given bigint,
+          took_ms bigint not null,
+          limit_ms bigint not null,
+          day date not null,
+          primary key (student_id, id));
+        create index answer_by_day on answer (student_id, day);
+        create table card (
+          student_id bigint not null references student on delete cascade,
+          fact text not null,
+          due date not null,
+          gap bigint not null,
+          missed_on date,
+          quick_days date[] not null,
+          primary key (student_id, fact))
+        """,
+    ),
   ]
 }

@@ -11,6 +11,8 @@ import server/members
 import server/session
 import server/session_sql
 import ./access
+import ./answers
+import ./calendar
 import ./classes
 import ./database
 import ./students
@@ -22,6 +24,7 @@ fn add_routes(edit router: http.Router<Text>) {
   classes.add_routes(edit router)
   students.add_routes(edit router)
   tablets.add_routes(edit router)
+  answers.add_routes(edit router)
   router.health("/healthz", () => true)
 }
 
@@ -29,6 +32,7 @@ fn main() {
   system.private_file_modes()
   host = settings.host("HOST") else "127.0.0.1"
   port = settings.port("PORT") else 8080
+  school_zone = calendar.zone_from_settings()
   http_config = http.Config { max_body: 65_536, staff_role: access.admin_role }
 
   // Check the settings first, since a migration can't be undone.
@@ -44,7 +48,9 @@ fn main() {
 
   session.bearer_only()
   cores.each(config.core_count(port), _ => {
-    with Db = opened, session.Sessions = session_sql.in_db() {
+    with Db = opened,
+        session.Sessions = session_sql.in_db(),
+        settings.Given = settings.give(school_zone) {
       http.serve(host, port, http_config, access.sign_in, http.json_errors, add_routes)
     }
   })

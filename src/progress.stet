@@ -1,11 +1,12 @@
 // What one student has shown that they know, and when each fact comes back. Nothing here reads the
 // clock or the database.
+import sql { Row }
 import ./facts { Fact, Family }
 
 // A calendar day in the school's time zone, counted from 1970.
 pub type Day = Int
 
-pub data Answer {
+pub data Answer is Row {
   fact: Fact,
   given: Int?,  // None if the student passed, or ran out of time.
   took_ms: Int,

@@ -1,0 +1,163 @@
+// The clock starts on Monday 2027-03-01 at 09:00 UTC, which is 04:00 at the school in New York.
+import json
+import tasks
+import time
+import server/db
+import server/scenarios { Reply, TestClient, becomes_true, kill, start, wait }
+import server/test_db
+import ./main { with_server }
+import ./students { TestClass, new_class, new_student }
+import ./tablets { new_tablet }
+
+with scenarios
+
+// A student at a tablet.
+pub data Desk { class: TestClass, tablet: TestClient, student_id: Int }
+
+pub fn new_desk(teacher_name: Str) -> Desk {
+  class = new_class(teacher_name)
+  Desk {
+    class,
+    tablet: new_tablet(class).client,
+    student_id: new_student(class, "{teacher_name}'s student"),
+  }
+}
+
+pub fn post(desk: Desk, id: Str, fact: Str, answer: Int, took_ms: Int = 900) -> Reply {
+  body = json.object().put("id", id).put("fact", fact).put("answer", answer).put("took_ms", took_ms)
+  desk.tablet.post("/students/{desk.student_id}/answers", body.finish())
+}
+
+// Time passes quickest while the server is off.
+pub fn skip_to(moment: Str) {
+  kill()
+  wait((time.parse(moment) else panic("a test misspelled a time")) - Clock.now())
+  start([])
+}
+
+fn masters(desk: Desk, id: Str) -> Bool {
+  post(desk, id, "3+5", 8).json_at("is_mastered") == "true"
+}
+
+fn saved_answers() -> Int { test_db.rows("select id from answer").size }
+
+test "an answer is marked against the solution and the class's time limit" {
+  with_server(() => {
+    desk = new_desk("ann")
+    expect post(desk, "a", "8-3", 4).body
+      == `{"outcome":"wrong","solution":5,"is_mastered":false,"next_review":"2027-03-01"}`
+    expect post(desk, "b", "4+4", 8, 3000).text_at("outcome") == "quick"
+    expect post(desk, "c", "8-4", 4, 3001).text_at("next_review") == "2027-03-02"
+    _ = desk.class.teacher.patch(desk.class.path, `{"time_limit_ms":5000}`)
+    expect post(desk, "d", "8-4", 4, 3001).text_at("outcome") == "quick"
+    expect post(desk, "c", "8-4", 4, 3001).text_at("outcome") == "slow"
+  })
+}
+
+test "a pass is wrong, and a malformed answer isn't saved" {
+  with_server(() => {
+    tablet = new_desk("ann").tablet
+    for body in [
+      `{"id":"a","fact":"3+5","took_ms":900}`,
+      `{"id":"a","fact":"3+5","answer":8}`,
+      `{"id":"a","fact":"3+5","answer":8,"took_ms":-1}`,
+      `{"id":"a","fact":"3-5","answer":8,"took_ms":900}`,
+      `{"id":"","fact":"3+5","answer":8,"took_ms":900}`,
+      `{"id":"\u0000","fact":"3+5","answer":8,"took_ms":900}`,
+    ] {
+      expect tablet.post("/students/1/answers", body).status() == 400
+    }
+
+    expect saved_answers() == 0
+    passed = tablet.post("/students/1/answers", `{"id":"a","fact":"0+0","answer":null,"took_ms":9}`)
+    expect passed.text_at("outcome") == "wrong"
+  })
+}
+
+test "days change at the school's midnight, and follow its daylight saving" {
+  with_server(() => {
+    desk = new_desk("ann")
+    expect not masters(desk, "Monday morning")
+    skip_to("2027-03-02T04:58:00Z")
+    expect not masters(desk, "Monday 23:58")
+    skip_to("2027-03-16T03:58:00Z")
+    expect not masters(desk, "two weeks on, 23:58")
+    skip_to("2027-03-16T04:00:00Z")
+    expect masters(desk, "and two minutes later")
+  })
+}
+
+test "a tablet can't post for another class's student" {
+  with_server(() => {
+    (anns, bos) = (new_desk("ann"), new_desk("bo"))
+    expect post(Desk { ..copy anns, tablet: bos.tablet }, "a", "3+5", 8).status() == 404
+    expect post(Desk { ..copy anns, tablet: anns.class.teacher }, "a", "3+5", 8).status() == 401
+    expect saved_answers() == 0 and test_db.rows("select fact from card").is_empty()
+  })
+}
+
+test "an answer that's sent again on later days counts once" {
+  with_server(() => {
+    desk = new_desk("ann")
+    for day in 2..=4 {
+      expect not masters(desk, "a")
+      skip_to("2027-03-0{day}T15:00:00Z")
+    }
+
+    expect post(desk, "a", "3+5", 7).text_at("code") == "id_reused"
+    expect saved_answers() == 1
+  })
+}
+
+test "an answer and its card are saved together, whatever fails" {
+  set_time_limit(5m)
+  with_server(() => {
+    desk = new_desk("ann")
+    _ = simulate(() => post(desk, "a", "3+5", 8))
+    expect becomes_true(2m, () => post(desk, "a", "3+5", 8).end is :status(200))
+    expect saved_answers() == 1
+    expect test_db.rows("select fact from card where quick_days = '\{2027-03-01}'").size == 1
+  })
+}
+
+test "answers that two tablets post at once all count, once each" {
+  with_server(() => {
+    first = new_desk("ann")
+    desks = [copy first, Desk { ..copy first, tablet: new_tablet(first.class).client }]
+    simulate(only: [], () => {
+      statuses = tasks.map_index(4, i => post(desks[i % 2], "{i / 2}", "3+5", 8 + i / 2).status())
+      expect statuses == [200, 200, 200, 200]
+    })
+
+    expect saved_answers() == 2
+    expect test_db.rows(
+      "select fact from card where missed_on is not null and cardinality(quick_days) = 1"
+    ).size == 1
+  })
+}
+
+test "a student posts at most 10,000 answers a day" {
+  with_server(() => {
+    desk = new_desk("ann")
+    with db.Pool = db.new_pool(), db.Db = test_db.of_scene() {
+      db.transaction(tx => tx.execute(db.unchecked("""
+        insert into answer
+        select 1, n::text, '0+0', 0, 900, 3000, '2027-03-01' from generate_series(1, 9999) n
+        """)))
+    }
+
+    expect post(desk, "a", "3+5", 8).status() == 200
+    expect post(desk, "b", "3+5", 8).text_at("code") == "too_many_answers"
+    skip_to("2027-03-02T15:00:00Z")
+    expect post(desk, "b", "3+5", 8).status() == 200
+  })
+}
+
+test "a student's answers are deleted with them" {
+  with_server(() => {
+    desk = new_desk("ann")
+    _ = post(desk, "a", "3+5", 8)
+    expect desk.class.teacher.delete("{desk.class.path}/students/{desk.student_id}").status() == 204
+    expect saved_answers() == 0 and post(desk, "b", "3+5", 8).status() == 404
+  })
+}

@@ -1,0 +1,38 @@
+// Loads and saves students' progress, as a row for each fact that they've answered.
+import sql { Row }
+import time { Date }
+import server/db { Tx }
+import ./access { Enrolled }
+import ./calendar { date_of }
+import ./facts { Fact }
+import ./progress { Card, Gap, Progress }
+
+data Saved is Row { fact: Fact, due: Date, gap: Gap, missed_on: Date?, quick_days: List<Date> }
+
+fn Saved.card(self) -> Card {
+  Card {
+    due: @due.day_number(),
+    gap: @gap,
+    missed_on: if @missed_on is some(date) { date.day_number() } else { none },
+    quick_days: @quick_days.map(date => Int(date.day_number())),
+  }
+}
+
+pub fn load(edit tx: Tx, student: Enrolled) -> Progress {
+  rows = tx.all<Saved>("select fact, due, gap, missed_on, quick_days from {student.cards()}")
+  Progress { cards: Map.of(rows, saved => (saved.fact, saved.card())) }
+}
+
+pub fn save(edit tx: Tx, student: Enrolled, fact: Fact, card: Card) {
+  saved = Saved {
+    fact,
+    due: date_of(card.due),
+    gap: card.gap,
+    missed_on: card.missed_on.map(date_of),
+    quick_days: card.quick_days.map(date_of),
+  }
+
+  // `on conflict do update` isn't allowed on rows whose owner is found through another table.
+  tx.execute("delete from {student.cards()} where fact = {fact}")
+  tx.insert(student.cards(), saved)
+}

@@ -3,12 +3,13 @@ import error
 import json { Json }
 import time { Date }
 import server/db { Tx }
-import server/http { Created, SignedIn }
+import server/http { SignedIn }
 import server/row
 import server/verbs { Verbs }
 import ./access { Enrolled }
 import ./calendar { date_of }
 import ./cards
+import ./classes
 import ./facts { Fact }
 import ./progress { Answer, Outcome }
 
@@ -38,7 +39,7 @@ fn post_answer(tablet: SignedIn<Text>, edit tx: Tx, student_id: Int, posted: Pos
     fact: posted.fact,
     given: error.check_field("answer", posted.answer, "is needed"),
     took_ms: posted.took_ms,
-    limit_ms: row.required(tx.one<Int>("select time_limit_ms from {classroom.class()}")),
+    limit_ms: classes.time_limit_ms(edit tx, classroom),
     day: today,
   }
 

@@ -108,3 +108,5 @@ pub Fact is FromText {
     if "{fact}" == text { fact } else { none }
   }
 }
+
+pub fn Family.numbers(self) -> List<Int> { [@small, @large, @whole()] }

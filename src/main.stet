@@ -15,6 +15,7 @@ import ./answers
 import ./calendar
 import ./classes
 import ./database
+import ./questions
 import ./students
 import ./tablets
 import ./teachers
@@ -24,6 +25,7 @@ fn add_routes(edit router: http.Router<Text>) {
   classes.add_routes(edit router)
   students.add_routes(edit router)
   tablets.add_routes(edit router)
+  questions.add_routes(edit router)
   answers.add_routes(edit router)
   router.health("/healthz", () => true)
 }

@@ -1,0 +1,31 @@
+// Tablets ask which facts a student should see next.
+import json { Json }
+import server/db
+import server/http { SignedIn }
+import server/verbs { Verbs }
+import ./access
+import ./calendar
+import ./cards
+import ./classes
+import ./drill
+import ./facts { Fact }
+
+pub fn add_routes(edit router: http.Router<Text>) {
+  router.with(access.for_tablets, group => group.read("GET /students/:student_id/next", show_next))
+}
+
+data Questions is Json { family: List<Int>, facts: List<Fact> }
+data Next is Json { time_limit_ms: Int, items: List<Questions> }
+
+fn show_next(tablet: SignedIn<Text>, student_id: Int) -> Next {
+  classroom = access.classroom_of(tablet)
+  today = calendar.today()
+  db.snapshot(tx => {
+    known = cards.load(edit tx, classroom.student(edit tx, student_id))
+    items = drill.families_for(known, today).map(family => {
+      Questions { family: family.numbers(), facts: drill.facts_for(known, family, today) }
+    })
+
+    Next { time_limit_ms: classes.time_limit_ms(edit tx, classroom), items }
+  })
+}

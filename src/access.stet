@@ -127,3 +127,8 @@ Cards is tables.OfParent {
 pub fn Enrolled.cards(self) -> sql.Writable<Cards> {
   Cards.under(@classroom.students().as_parents()).writable().under_parent(@id)
 }
+
+// Only a teacher reads a whole class's progress.
+pub fn Teacher.cards(self) -> sql.Rows<Cards> {
+  Cards.under(@classroom.students().as_parents()).readable()
+}

@@ -2,7 +2,7 @@
 import sql { Row }
 import time { Date }
 import server/db { Tx }
-import ./access { Enrolled }
+import ./access { Enrolled, Teacher }
 import ./calendar { date_of }
 import ./facts { Fact }
 import ./progress { Card, Gap, Progress }
@@ -21,6 +21,19 @@ fn Saved.card(self) -> Card {
 pub fn load(edit tx: Tx, student: Enrolled) -> Progress {
   rows = tx.all<Saved>("select fact, due, gap, missed_on, quick_days from {student.cards()}")
   Progress { cards: Map.of(rows, saved => (saved.fact, saved.card())) }
+}
+
+data OfStudent is Row { student_id: Int, saved: Saved }
+
+// By student's id. It leaves out those who haven't answered anything.
+pub fn load_class(edit tx: Tx, teacher: Teacher) -> Map<Int, Progress> {
+  var students = Map<Int, Progress>()
+  for found in tx.all<OfStudent>("select * from {teacher.cards()}") {
+    edit student = students.get_or_insert(found.student_id, Progress {})
+    student.cards[found.saved.fact] = found.saved.card()
+  }
+
+  students
 }
 
 pub fn save(edit tx: Tx, student: Enrolled, fact: Fact, card: Card) {

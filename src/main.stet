@@ -16,6 +16,7 @@ import ./calendar
 import ./classes
 import ./database
 import ./questions
+import ./reports
 import ./students
 import ./tablets
 import ./teachers
@@ -27,6 +28,7 @@ fn add_routes(edit router: http.Router<Text>) {
   tablets.add_routes(edit router)
   questions.add_routes(edit router)
   answers.add_routes(edit router)
+  reports.add_routes(edit router)
   router.health("/healthz", () => true)
 }
 

@@ -1,0 +1,80 @@
+// Teachers see their students' progress.
+import json { Json }
+import time { Date }
+import server/db { Tx }
+import server/http
+import server/verbs { Verbs }
+import ./access { Teacher }
+import ./calendar { date_of }
+import ./cards
+import ./facts { Fact, Family }
+import ./progress { Day, Progress }
+import ./students { Student }
+
+pub fn add_routes(edit router: http.Router<Text>) {
+  router.query("GET /classes/:class_id/progress", show_class)
+  router.query("GET /classes/:class_id/students/:id/progress", show_student)
+}
+
+// Every student in the class, by name.
+fn class_progress(edit tx: Tx, teacher: Teacher) -> List<(Student, Progress)> {
+  var started = cards.load_class(edit tx, teacher)
+  students.roster(edit tx, teacher.classroom).items.map(student => {
+    (student, started.swap_remove(student.id.value) else Progress {})
+  })
+}
+
+// A family that's missed after it has been mastered is in both lists.
+data Summary is Json { id: Int, name: Text, mastered: List<List<Int>>, shaky: List<List<Int>> }
+data ClassReport is Json { items: List<Summary> }
+
+fn show_class(teacher: Teacher, edit tx: Tx) -> ClassReport {
+  items = class_progress(edit tx, teacher).map(((student, known)) => Summary {
+    id: student.id.value,
+    name: student.name,
+    mastered: facts.families
+      .filter(family => known.has_mastered_family(family))
+      .map(Family.numbers),
+    shaky: facts.families.filter(family => known.is_shaky(family)).map(Family.numbers),
+  })
+
+  ClassReport { items }
+}
+
+data FactReport { fact: Fact, is_mastered: Bool, quick_days: List<Date>, missed_on: Date? }
+
+data FamilyReport {
+  family: List<Int>,
+  is_mastered: Bool,
+  is_shaky: Bool,
+  next_review: Date,
+  facts: List<FactReport>,
+}
+
+data StudentReport is Json { items: List<FamilyReport> }
+
+// The families that the student has started, fact by fact.
+fn show_student(teacher: Teacher, edit tx: Tx, id: Int) -> StudentReport {
+  known = cards.load(edit tx, teacher.classroom.student(edit tx, id))
+  today = calendar.today()
+  started = facts.families.filter(family => known.has_started(family))
+  StudentReport { items: started.map(family => report_family(known, family, today)) }
+}
+
+fn report_family(known: Progress, family: Family, today: Day) -> FamilyReport {
+  FamilyReport {
+    family: family.numbers(),
+    is_mastered: known.has_mastered_family(family),
+    is_shaky: known.is_shaky(family),
+    next_review: date_of(known.next_review(family, today)),
+    facts: family.facts().map(fact => {
+      card = known.card(fact, today)
+      FactReport {
+        fact,
+        is_mastered: known.has_mastered(fact),
+        quick_days: card.quick_days.map(date_of),
+        missed_on: card.missed_on.map(date_of),
+      }
+    }),
+  }
+}

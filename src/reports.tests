@@ -1,0 +1,50 @@
+import server/scenarios
+import ./answers { Desk, new_desk, post, skip_to }
+import ./main { with_server }
+import ./students { new_student }
+
+with scenarios
+
+// Masters 4+4=8 and the fact 5+5 over three days, and is slow at 10-5 on the last.
+fn practice(desk: Desk) {
+  for day in 2..=4 {
+    skip_to("2027-03-0{day}T15:00:00Z")
+    _ = (
+      post(desk, "a{day}", "4+4", 8),
+      post(desk, "b{day}", "8-4", 4),
+      post(desk, "c{day}", "5+5", 10),
+    )
+  }
+
+  _ = post(desk, "d", "10-5", 5, took_ms: 9000)
+}
+
+test "a teacher sees each student's mastered and shaky families" {
+  with_server(() => {
+    desk = new_desk("ann")
+    (teacher, path) = (desk.class.teacher, "{desk.class.path}/progress")
+    _ = new_student(desk.class, "Abe")
+    practice(desk)
+    expect teacher.get(path).json_at("items.0") == `{"id":2,"name":"Abe","mastered":[],"shaky":[]}`
+    expect teacher.get(path).json_at("items.1.mastered") == "[[4,4,8]]"
+    expect teacher.get(path).json_at("items.1.shaky") == "[[5,5,10]]"
+
+    _ = post(desk, "e", "4+4", 9)
+    expect teacher.get(path).json_at("items.1.mastered") == "[[4,4,8]]"
+    expect teacher.get(path).json_at("items.1.shaky") == "[[4,4,8],[5,5,10]]"
+  })
+}
+
+test "a student's report shows the days behind each fact" {
+  with_server(() => {
+    desk = new_desk("ann")
+    practice(desk)
+    report = desk.class.teacher.get("{desk.class.path}/students/{desk.student_id}/progress")
+    expect report.int_at("items.size") == 2 and report.json_at("items.0.is_mastered") == "true"
+    expect report.json_at("items.1")
+      == `{"family":[5,5,10],"is_mastered":false,"is_shaky":true,`
+        + `"next_review":"2027-03-05","facts":[`
+        + `{"fact":"5+5","is_mastered":true,"quick_days":["2027-03-02","2027-03-03","2027-03-04"]},`
+        + `{"fact":"10-5","is_mastered":false,"quick_days":[],"missed_on":"2027-03-04"}]}`
+  })
+}

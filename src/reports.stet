@@ -1,8 +1,10 @@
 // Teachers see their students' progress.
+import csv
 import json { Json }
 import time { Date }
 import server/db { Tx }
 import server/http
+import server/sheets
 import server/verbs { Verbs }
 import ./access { Teacher }
 import ./calendar { date_of }
@@ -13,6 +15,7 @@ import ./students { Student }
 
 pub fn add_routes(edit router: http.Router<Text>) {
   router.query("GET /classes/:class_id/progress", show_class)
+  router.query("GET /classes/:class_id/progress.csv", download_class)
   router.query("GET /classes/:class_id/students/:id/progress", show_student)
 }
 
@@ -39,6 +42,32 @@ fn show_class(teacher: Teacher, edit tx: Tx) -> ClassReport {
   })
 
   ClassReport { items }
+}
+
+// For report cards: a row for each student, and a column for each family.
+fn download_class(teacher: Teacher, edit tx: Tx) -> http.Response {
+  var sheet = csv.Writer.for_people(',', [:general, :words])
+  for title in ["id", "student", "families mastered", "facts mastered"] { sheet.write_cell(title) }
+  for family in facts.families { sheet.write_cell("{family}") }
+  sheet.end_row()
+
+  for (student, known) in class_progress(edit tx, teacher) {
+    sheet.write_cell("{student.id.value}")
+    sheet.write_cell(student.name)
+    sheet.write_cell("{facts.families.count(family => known.has_mastered_family(family))}")
+    sheet.write_cell("{known.cards.count((_, card) => card.is_mastered())}")
+    for family in facts.families { sheet.write_cell(standing(known, family)) }
+    sheet.end_row()
+  }
+
+  sheets.download("class-{teacher.classroom.id}-progress.csv", sheet)
+}
+
+// Mastery comes first, so a slip on the day doesn't take it off a report card.
+fn standing(known: Progress, family: Family) -> Literal {
+  if known.has_mastered_family(family) { return "mastered" }
+  if known.is_shaky(family) { return "shaky" }
+  if known.has_started(family) { "learning" } else { "not started" }
 }
 
 data FactReport { fact: Fact, is_mastered: Bool, quick_days: List<Date>, missed_on: Date? }

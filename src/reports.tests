@@ -1,3 +1,4 @@
+import csv
 import server/scenarios
 import ./answers { Desk, new_desk, post, skip_to }
 import ./main { with_server }
@@ -46,5 +47,36 @@ test "a student's report shows the days behind each fact" {
         + `"next_review":"2027-03-05","facts":[`
         + `{"fact":"5+5","is_mastered":true,"quick_days":["2027-03-02","2027-03-03","2027-03-04"]},`
         + `{"fact":"10-5","is_mastered":false,"quick_days":[],"missed_on":"2027-03-04"}]}`
+  })
+}
+
+fn downloaded(desk: Desk) -> List<List<Text>> {
+  reply = desk.class.teacher.get("{desk.class.path}/progress.csv")
+  expect reply.header("content-type") == sheets.content_type
+  expect reply.header("content-disposition").contains("class-1-progress.csv")
+  csv.rows(reply.body.trim_prefix("\u{feff}"), ',')
+}
+
+test "the download has each student's standing in each family" {
+  with_server(() => {
+    desk = new_desk("ann")
+    practice(desk)
+    _ = (post(desk, "e", "4+4", 9), post(desk, "f", "3+5", 8))
+    rows = downloaded(desk)
+    expect rows.size == 2 and rows[0].size == 4 + 66
+    cells = Map.of_pairs(List.filled_by(70, i => (rows[0][i], rows[1][i])))
+    expect cells.get("student") == "ann's student"
+    expect cells.get("families mastered") == "1" and cells.get("facts mastered") == "3"
+    expect cells.get("4+4=8") == "mastered" and cells.get("5+5=10") == "shaky"
+    expect cells.get("3+5=8") == "learning" and cells.get("0+0=0") == "not started"
+  })
+}
+
+test "a student's name can't break a row, or run as a formula" {
+  with_server(() => {
+    desk = new_desk("ann")
+    _ = (new_student(desk.class, "=1+1"), new_student(desk.class, "O\"Hara,\nZoë"))
+    expect downloaded(desk).map(row => row[1])
+      == ["student", "'=1+1", "O\"Hara,\nZoë", "ann's student"]
   })
 }

@@ -95,12 +95,12 @@ pub fn Classroom.students(self) -> sql.Writable<Students> {
 }
 
 // A student who was found in the caller's class. Their answers can't be reached without one.
-pub check Enrolled { pub readonly id: Int, classroom: Classroom }
+pub check Enrolled { id: Int, pub readonly name: Text, classroom: Classroom }
 
 // Another class's student gets 404, as if they didn't exist.
 pub fn Classroom.student(self, edit tx: Tx, id: Int) -> Enrolled {
-  found = error.found(tx.one<Int>("select id from {@students()} where id = {id}"))
-  Enrolled { id: found, classroom: Classroom { id: @id } }
+  name = error.found(tx.one<Text>("select name from {@students()} where id = {id}"))
+  Enrolled { id, name, classroom: Classroom { id: @id } }
 }
 
 pub type Answers {}

@@ -3,7 +3,7 @@ import json
 import tasks
 import time
 import server/db
-import server/scenarios { Reply, TestClient, becomes_true, kill, start, wait }
+import server/scenarios { Reply, TestClient, becomes_true, kill, move_clock, start, wait }
 import server/test_db
 import ./main { with_server }
 import ./students { TestClass, new_class, new_student }
@@ -159,5 +159,30 @@ test "a student's answers are deleted with them" {
     _ = post(desk, "a", "3+5", 8)
     expect desk.class.teacher.delete("{desk.class.path}/students/{desk.student_id}").status() == 204
     expect saved_answers() == 0 and post(desk, "b", "3+5", 8).status() == 404
+  })
+}
+
+type Hours = Int where 0 <= it <= 30
+data Try { after_hours: Hours, is_sum: Bool, is_right: Bool, is_quick: Bool }
+
+// The proofs stop at the database and the clock, so this compares the whole server with the spec's
+// words. New York is five hours behind UTC until March 14, which ten tries don't reach.
+test "the server's mastery and reviews follow the rules, over any ten answers" (tries: [Try; 10]) {
+  set_time_limit(5m)
+  with_server(() => {
+    desk = new_desk("ann")
+    var recalled = Set<(Bool, Int)>(), hour = 4, review = ""
+    for n, one in tries {
+      hour += one.after_hours
+      move_clock(1h * one.after_hours)
+      (fact, solution) = if one.is_sum { ("4+4", 8) } else { ("8-4", 4) }
+      given = if one.is_right { solution } else { 6 }
+      reply = post(desk, "{n}", fact, given, if one.is_quick { 3000 } else { 3001 })
+      if one.is_right and one.is_quick { recalled.add((one.is_sum, hour / 24)) }
+      days = recalled.count(((is_sum, _)) => is_sum == one.is_sum)
+      expect reply.json_at("is_mastered") == "{days >= 3}"
+      if not one.is_right and n > 0 { expect reply.text_at("next_review") <= review }
+      review = reply.text_at("next_review")
+    }
   })
 }

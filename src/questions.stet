@@ -15,17 +15,18 @@ pub fn add_routes(edit router: http.Router<Text>) {
 }
 
 data Questions is Json { family: List<Int>, facts: List<Fact> }
-data Next is Json { time_limit_ms: Int, items: List<Questions> }
+data Next is Json { name: Text, time_limit_ms: Int, items: List<Questions> }
 
 fn show_next(tablet: SignedIn<Text>, student_id: Int) -> Next {
   classroom = access.classroom_of(tablet)
   today = calendar.today()
   db.snapshot(tx => {
-    known = cards.load(edit tx, classroom.student(edit tx, student_id))
+    student = classroom.student(edit tx, student_id)
+    known = cards.load(edit tx, student)
     items = drill.families_for(known, today).map(family => {
       Questions { family: family.numbers(), facts: drill.facts_for(known, family, today) }
     })
 
-    Next { time_limit_ms: classes.time_limit_ms(edit tx, classroom), items }
+    Next { name: student.name, time_limit_ms: classes.time_limit_ms(edit tx, classroom), items }
   })
 }

@@ -9,6 +9,7 @@ fn next(desk: Desk) -> Reply { desk.tablet.get("/students/{desk.student_id}/next
 test "a new student starts with the five smallest families" {
   with_server(() => {
     reply = next(new_desk("ann"))
+    expect reply.text_at("name") == "ann's student"
     expect reply.int_at("time_limit_ms") == 3000 and reply.int_at("items.size") == 5
     expect reply.json_at("items.1") == `{"family":[0,1,1],"facts":["0+1","1+0","1-0","1-1"]}`
   })

@@ -80,14 +80,18 @@ data FamilyReport {
   facts: List<FactReport>,
 }
 
-data StudentReport is Json { items: List<FamilyReport> }
+data StudentReport is Json { name: Text, items: List<FamilyReport> }
 
 // The families that the student has started, fact by fact.
 fn show_student(teacher: Teacher, edit tx: Tx, id: Int) -> StudentReport {
-  known = cards.load(edit tx, teacher.classroom.student(edit tx, id))
+  student = teacher.classroom.student(edit tx, id)
+  known = cards.load(edit tx, student)
   today = calendar.today()
   started = facts.families.filter(family => known.has_started(family))
-  StudentReport { items: started.map(family => report_family(known, family, today)) }
+  StudentReport {
+    name: student.name,
+    items: started.map(family => report_family(known, family, today)),
+  }
 }
 
 fn report_family(known: Progress, family: Family, today: Day) -> FamilyReport {

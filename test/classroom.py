@@ -1,0 +1,118 @@
+#!/usr/bin/env python3
+"""Runs the built server: thirty tablets drill at once, and then the largest class is downloaded."""
+import csv
+import http.client
+import io
+import json
+import os
+import subprocess
+import time
+from concurrent.futures import ThreadPoolExecutor
+
+PASSWORD = "correct horse battery"
+SETTINGS = {"SCHOOL_TIME_ZONE": "Europe/London", "ADMIN_NAME": "admin", "ADMIN_PASSWORD": PASSWORD}
+MASTER_EVERYTHING = """
+    delete from card;
+    insert into card (student_id, fact, due, gap, missed_on, quick_days)
+    select student.id, fact, '2027-01-07', 8, '2027-01-07', '{2027-01-04,2027-01-05,2027-01-06}'
+    from student, (select distinct fact from answer) facts"""
+SOLUTIONS = {}
+for a in range(11):
+    for b in range(11):
+        SOLUTIONS[f"{a}+{b}"] = a + b
+        SOLUTIONS[f"{a + b}-{b}"] = a
+
+
+def send(token, method, path, body=None):
+    headers = {"content-type": "application/json"}
+    if token:
+        headers["authorization"] = f"Bearer {token}"
+    connection = http.client.HTTPConnection("127.0.0.1", int(os.environ["PORT"]), timeout=60)
+    try:
+        connection.request(method, path, None if body is None else json.dumps(body), headers)
+        reply = connection.getresponse()
+        text = reply.read().decode("utf-8-sig")
+    finally:
+        connection.close()
+    assert reply.status < 300, (method, path, reply.status, text)
+    return text
+
+
+def call(*request):
+    return json.loads(send(*request))
+
+
+def wait_until_up(server):
+    for _ in range(600):
+        assert server.poll() is None, "the server stopped"
+        try:
+            return send(None, "GET", "/healthz")
+        except ConnectionError:
+            time.sleep(0.1)
+    raise AssertionError("the server didn't start")
+
+
+def drill(key, student):
+    """Answers what the server asks until it has asked every fact."""
+    answered = set()
+    while answered != SOLUTIONS.keys():
+        families = call(key, "GET", f"/students/{student}/next")["items"]
+        assert families, "the drill ended early"
+        for fact in (fact for family in families for fact in family["facts"]):
+            answer = {"id": fact, "fact": fact, "answer": SOLUTIONS[fact], "took_ms": 900}
+            assert call(key, "POST", f"/students/{student}/answers", answer)["outcome"] == "quick"
+            answered.add(fact)
+    assert call(key, "GET", f"/students/{student}/next")["items"] == []
+
+
+def timed(what, work):
+    began = time.monotonic()
+    result = work()
+    print(f"{what}: {time.monotonic() - began:.2f} s")
+    return result
+
+
+def download(teacher, path):
+    text = timed("CSV", lambda: send(teacher, "GET", f"{path}/progress.csv"))
+    return list(csv.reader(io.StringIO(text)))[1:]
+
+
+def run_class():
+    teacher = call(None, "POST", "/login", {"name": "admin", "password": PASSWORD})["token"]
+    path = f"/classes/{call(teacher, 'POST', '/classes', {'name': '2B'})['id']}"
+    student = {"name": "é" * 100}
+    students = [call(teacher, "POST", f"{path}/students", student)["id"] for _ in range(200)]
+    tablet = {"name": "Red", "password": PASSWORD}
+    keys = [call(teacher, "POST", f"{path}/tablets", tablet)["key"] for _ in range(30)]
+    with ThreadPoolExecutor(30) as pool:
+        timed("30 tablets answer every fact", lambda: list(pool.map(drill, keys, students)))
+
+    assert sum(row[4:] == ["learning"] * 66 for row in download(teacher, path)) == 30
+
+    # The clock here is real, so the days that mastery takes are written straight to the database.
+    subprocess.run(["psql", "-q", "-c", MASTER_EVERYTHING, os.environ["DATABASE_URL"]], check=True)
+    rows = download(teacher, path)
+    assert len(rows) == 200
+    assert all(row[2:] == ["66", "242"] + ["mastered"] * 66 for row in rows)
+    report = timed("report", lambda: call(teacher, "GET", f"{path}/progress"))
+    assert [len(student["mastered"]) for student in report["items"]] == [66] * 200
+    timed("delete", lambda: send(teacher, "DELETE", path))
+
+
+def main():
+    program, settings = [os.environ["PROGRAM"]], {**os.environ, **SETTINGS}
+    on_mars = {**settings, "SCHOOL_TIME_ZONE": "Mars"}
+    refused = subprocess.run(program, env=on_mars, capture_output=True, timeout=60)
+    assert refused.returncode == 2 and b"SCHOOL_TIME_ZONE" in refused.stderr, refused
+
+    with open("server.log", "w") as log:
+        server = subprocess.Popen(program, env=settings, stdout=log, stderr=log)
+        try:
+            wait_until_up(server)
+            run_class()
+        finally:
+            server.terminate()
+            server.wait()
+
+
+main()

@@ -60,6 +60,14 @@ pub Teacher is verbs.Caller<Text> {
   }
 }
 
+// Has the class's changes take turns. It fails with 404 if the class was deleted or handed over
+// during the wait.
+pub fn Teacher.lock_class(self, edit tx: Tx) {
+  _ = error.found(
+    tx.one<Int>("select id from {classes_of(@signed_in)} where id = {@classroom.id} for update")
+  )
+}
+
 // To api_keys_sql a class is one device, which has a key for each tablet.
 pub fn Teacher.device_id(self) -> Text { "{@classroom.id}" }
 
@@ -94,28 +102,6 @@ pub fn Classroom.students(self) -> sql.Writable<Students> {
   Students.under(@class().as_parents()).writable().under_parent(@id)
 }
 
-// A student who was found in the caller's class. Their answers can't be reached without one.
-pub check Enrolled { id: Int, pub readonly name: Text, classroom: Classroom }
-
-// Another class's student gets 404, as if they didn't exist.
-pub fn Classroom.student(self, edit tx: Tx, id: Int) -> Enrolled {
-  name = error.found(tx.one<Text>("select name from {@students()} where id = {id}"))
-  Enrolled { id, name, classroom: Classroom { id: @id } }
-}
-
-pub type Answers {}
-
-Answers is tables.OfParent {
-  Parent = Students
-  name = "answer"
-  outlives = ["fact"]  // It names a fact, and not a row of card.
-  parent_column = "student_id"
-}
-
-pub fn Enrolled.answers(self) -> sql.Writable<Answers> {
-  Answers.under(@classroom.students().as_parents()).writable().under_parent(@id)
-}
-
 pub type Cards {}
 
 Cards is tables.OfParent {
@@ -124,8 +110,42 @@ Cards is tables.OfParent {
   parent_column = "student_id"
 }
 
-pub fn Enrolled.cards(self) -> sql.Writable<Cards> {
+pub type Answers {}
+
+Answers is tables.OfParent {
+  Parent = Students
+  name = "answer"
+  parent_column = "student_id"
+  outlives = ["fact"]  // It names a fact, and not a row of card.
+}
+
+// A student who was found in the caller's class. Their progress can't be reached without one.
+pub check Enrolled { id: Int, pub readonly name: Text, classroom: Classroom }
+
+// Another class's student gets 404, as if they didn't exist.
+pub fn Classroom.student(self, edit tx: Tx, id: Int) -> Enrolled {
+  name = error.found(tx.one<Text>("select name from {@students()} where id = {id}"))
+  Enrolled { id, name, classroom: Classroom { id: @id } }
+}
+
+fn Enrolled.writable_cards(self) -> sql.Writable<Cards> {
   Cards.under(@classroom.students().as_parents()).writable().under_parent(@id)
+}
+
+pub fn Enrolled.cards(self) -> sql.Rows<Cards> { @writable_cards().read_only() }
+
+// A student who is locked until the commit, so that their answers are recorded one at a time.
+pub check Answering { pub readonly student: Enrolled }
+
+pub fn Classroom.lock_student(self, edit tx: Tx, id: Int) -> Answering {
+  name = error.found(tx.one<Text>("select name from {@students()} where id = {id} for update"))
+  Answering { student: Enrolled { id, name, classroom: Classroom { id: @id } } }
+}
+
+pub fn Answering.cards(self) -> sql.Writable<Cards> { @student.writable_cards() }
+
+pub fn Answering.answers(self) -> sql.Writable<Answers> {
+  Answers.under(@student.classroom.students().as_parents()).writable().under_parent(@student.id)
 }
 
 // Only a teacher reads a whole class's progress.

@@ -6,7 +6,7 @@ import server/db { Tx }
 import server/http { SignedIn }
 import server/row
 import server/verbs { Verbs }
-import ./access { Enrolled }
+import ./access { Answering }
 import ./calendar { date_of }
 import ./cards
 import ./classes
@@ -33,7 +33,7 @@ data Marked is Json { outcome: Outcome, solution: Int, is_mastered: Bool, next_r
 
 fn post_answer(tablet: SignedIn<Text>, edit tx: Tx, student_id: Int, posted: Posted) -> Marked {
   classroom = access.lock_classroom_of(edit tx, tablet)
-  student = classroom.student(edit tx, student_id)
+  answering = classroom.lock_student(edit tx, student_id)
   today = calendar.today()
   answer = Answer {
     fact: posted.fact,
@@ -43,14 +43,14 @@ fn post_answer(tablet: SignedIn<Text>, edit tx: Tx, student_id: Int, posted: Pos
     day: today,
   }
 
-  var known = cards.load(edit tx, student)
-  earlier = find_answer(edit tx, student, posted.id)
+  var known = cards.load(edit tx, answering.student)
+  earlier = find_answer(edit tx, answering, posted.id)
   if earlier is some(first) {
     if not is_repeat(answer, first) { fail error.conflict(code: "id_reused") }
   } else {
-    add_answer(edit tx, student, posted.id, answer)
+    add_answer(edit tx, answering, posted.id, answer)
     known.record(answer)
-    cards.save(edit tx, student, answer.fact, known.card(answer.fact, today))
+    cards.save(edit tx, answering, answer.fact, known.card(answer.fact, today))
   }
 
   Marked {
@@ -66,14 +66,14 @@ fn is_repeat(answer: Answer, first: Answer) -> Bool {
   answer.fact == first.fact and answer.given == first.given and answer.took_ms == first.took_ms
 }
 
-fn find_answer(edit tx: Tx, student: Enrolled, id: Str) -> Answer? {
+fn find_answer(edit tx: Tx, student: Answering, id: Str) -> Answer? {
   tx.one<Answer>("""
     select fact, given, took_ms, limit_ms, day - date '1970-01-01' as day
     from {student.answers()} where id = {id}
     """)
 }
 
-fn add_answer(edit tx: Tx, student: Enrolled, id: Str, answer: Answer) {
+fn add_answer(edit tx: Tx, student: Answering, id: Str, answer: Answer) {
   date = date_of(answer.day)
   count = row.required(tx.one<Int>("select count(*) from {student.answers()} where day = {date}"))
   if count >= max_answers_per_student_per_day { fail error.conflict(code: "too_many_answers") }

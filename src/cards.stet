@@ -2,7 +2,7 @@
 import sql { Row }
 import time { Date }
 import server/db { Tx }
-import ./access { Enrolled, Teacher }
+import ./access { Answering, Enrolled, Teacher }
 import ./calendar { date_of }
 import ./facts { Fact }
 import ./progress { Card, Gap, Progress }
@@ -36,7 +36,7 @@ pub fn load_class(edit tx: Tx, teacher: Teacher) -> Map<Int, Progress> {
   students
 }
 
-pub fn save(edit tx: Tx, student: Enrolled, fact: Fact, card: Card) {
+pub fn save(edit tx: Tx, student: Answering, fact: Fact, card: Card) {
   saved = Saved {
     fact,
     due: date_of(card.due),

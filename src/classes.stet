@@ -40,6 +40,7 @@ fn list_classes(caller: SignedIn<Text>, paging: owned.Wanted<200>) -> Page<Class
 }
 
 fn add_class(caller: SignedIn<Text>, edit tx: Tx, new: Choices) -> Created<Class> {
+  tx.lock(caller.owner())
   classes = access.classes_of(caller)
   count = row.required(tx.one<Int>("select count(*) from {classes} where teacher_id = {caller.id}"))
   if count >= max_classes_per_teacher { fail error.conflict(code: "too_many_classes") }
@@ -50,6 +51,7 @@ fn add_class(caller: SignedIn<Text>, edit tx: Tx, new: Choices) -> Created<Class
 }
 
 fn change_class(teacher: Teacher, edit tx: Tx, patch: http.Patch<Choices>) -> Class {
+  teacher.lock_class(edit tx)
   class = teacher.classroom.class()
   chosen =
     patch.applied_to(row.required(tx.one<Choices>("select name, time_limit_ms from {class}")))
@@ -59,6 +61,7 @@ fn change_class(teacher: Teacher, edit tx: Tx, patch: http.Patch<Choices>) -> Cl
 }
 
 fn delete_class(teacher: Teacher, edit tx: Tx) {
+  teacher.lock_class(edit tx)
   api_keys_sql.revoke_device_keys(edit tx, teacher.device_id())
   tx.must_change("delete from {teacher.classroom.class()}")
 }

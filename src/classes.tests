@@ -1,3 +1,4 @@
+import tasks
 import server/scenarios { anonymous }
 import ./main { with_server }
 import ./teachers { logged_in, new_teacher }
@@ -42,10 +43,24 @@ test "a class is its teacher's until the admin hands it over" {
   })
 }
 
-test "a teacher has at most 200 classes" {
+test "a teacher has at most 200 classes, even if several are added at once" {
   with_server(() => {
     ann = new_teacher("ann").client
-    for _ in 0..200 { expect ann.post("/classes", `{"name":"2B"}`).status() == 201 }
-    expect ann.post("/classes", `{"name":"2B"}`).text_at("code") == "too_many_classes"
+    for _ in 0..199 { expect ann.post("/classes", `{"name":"2B"}`).status() == 201 }
+    replies = tasks.map_index(3, _ => ann.post("/classes", `{"name":"2B"}`))
+    expect replies.count(reply => reply.status() == 201) == 1
+    expect replies.count(reply => reply.contains("too_many_classes")) == 2
+  })
+}
+
+test "two changes to a class at once are both kept" {
+  with_server(() => {
+    ann = new_teacher("ann").client
+    _ = ann.post("/classes", `{"name":"2B"}`)
+    changes = [`{"name":"3B"}`, `{"time_limit_ms":5000}`]
+    _ = simulate(only: [], () => tasks.map_index(2, i => ann.patch("/classes/1", changes[i])))
+    classes = ann.get("/classes")
+    expect classes.text_at("items.0.name") == "3B"
+      and classes.int_at("items.0.time_limit_ms") == 5000
   })
 }

@@ -42,9 +42,9 @@ fn main() {
   // Check the settings first, since a migration can't be undone.
   http_config.validate(host)
 
-  // Transactions behave as if they ran one at a time, across all copies of the server. So what a
-  // handler has read is still true when it commits.
-  var opened = db.open_from_settings(db.all_serializable())
+  // A class's tablets all write neighboring rows, so serializable transactions would mostly be run
+  // again. Instead, a handler that reads and then writes first locks its student, class or teacher.
+  var opened = db.open_from_settings(db.all_read_committed())
   opened.migrate<database.Migrations>()
   with Db = opened {
     members.add_admin_from_env("ADMIN_NAME", "ADMIN_PASSWORD", database.accounts, access.admin_role)

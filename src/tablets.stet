@@ -49,6 +49,7 @@ fn confirm_teacher(teacher: Teacher, take _key: CallKey, request: Request, new: 
 }
 
 fn add_tablet(teacher: Teacher, edit tx: Tx, name: Name) -> Response {
+  teacher.lock_class(edit tx)
   token = auth.new_prefixed_token("tablet_")
   options = api_keys_sql.Options { sessions: accounts.sessions() }
   rights = api_keys_sql.device_key_rights(teacher.device_id())

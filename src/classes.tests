@@ -44,10 +44,12 @@ test "a class is its teacher's until the admin hands it over" {
 }
 
 test "a teacher has at most 200 classes, even if several are added at once" {
+  set_time_limit(5m)
   with_server(() => {
     ann = new_teacher("ann").client
     for _ in 0..199 { expect ann.post("/classes", `{"name":"2B"}`).status() == 201 }
-    replies = tasks.map_index(3, _ => ann.post("/classes", `{"name":"2B"}`))
+    replies =
+      simulate(only: [], () => tasks.map_index(3, _ => ann.post("/classes", `{"name":"2B"}`)))
     expect replies.count(reply => reply.status() == 201) == 1
     expect replies.count(reply => reply.contains("too_many_classes")) == 2
   })

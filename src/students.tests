@@ -40,12 +40,14 @@ test "another class's student can't be reached through either class" {
 }
 
 test "a class has at most 200 students, even if several are added at once" {
+  set_time_limit(5m)
   with_server(() => {
     class = new_class("ann")
     for n in 0..199 { _ = new_student(class, "Student {n}") }
-    statuses = tasks.map_index(
-      3,
-      _ => class.teacher.post("{class.path}/students", `{"name":"Zoe"}`).status(),
+    path = "{class.path}/students"
+    statuses = simulate(
+      only: [],
+      () => tasks.map_index(3, _ => class.teacher.post(path, `{"name":"Zoe"}`).status()),
     )
     expect statuses.sorted() == [201, 409, 409]
   })

@@ -23,6 +23,10 @@ for a in range(11):
         SOLUTIONS[f"{a + b}-{b}"] = a
 
 
+class Conflict(Exception):
+    pass
+
+
 def send(token, method, path, body=None):
     headers = {"content-type": "application/json"}
     if token:
@@ -34,6 +38,8 @@ def send(token, method, path, body=None):
         text = reply.read().decode("utf-8-sig")
     finally:
         connection.close()
+    if reply.status == 409:
+        raise Conflict(json.loads(text)["code"])
     assert reply.status < 300, (method, path, reply.status, text)
     return text
 
@@ -72,6 +78,22 @@ def timed(what, work):
     return result
 
 
+def fill_quota(teacher, path, refusal):
+    """Sends 260 additions, thirty at a time, and returns the ids of the 200 that fit."""
+
+    def add(_):
+        try:
+            return call(teacher, "POST", path, {"name": "é" * 100})["id"]
+        except Conflict as conflict:
+            assert conflict.args == (refusal,), conflict
+            return None
+
+    with ThreadPoolExecutor(30) as pool:
+        ids = [added for added in pool.map(add, range(260)) if added is not None]
+    assert len(ids) == 200, (path, len(ids))
+    return ids
+
+
 def download(teacher, path):
     text = timed("CSV", lambda: send(teacher, "GET", f"{path}/progress.csv"))
     return list(csv.reader(io.StringIO(text)))[1:]
@@ -79,9 +101,8 @@ def download(teacher, path):
 
 def run_class():
     teacher = call(None, "POST", "/login", {"name": "admin", "password": PASSWORD})["token"]
-    path = f"/classes/{call(teacher, 'POST', '/classes', {'name': '2B'})['id']}"
-    student = {"name": "é" * 100}
-    students = [call(teacher, "POST", f"{path}/students", student)["id"] for _ in range(200)]
+    path = f"/classes/{fill_quota(teacher, '/classes', 'too_many_classes')[0]}"
+    students = fill_quota(teacher, f"{path}/students", "too_many_students")
     tablet = {"name": "Red", "password": PASSWORD}
     keys = [call(teacher, "POST", f"{path}/tablets", tablet)["key"] for _ in range(30)]
     with ThreadPoolExecutor(30) as pool:

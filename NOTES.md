@@ -4,13 +4,30 @@
 - **What is the time limit?** The spec gives no number. Each class has its own, 3 seconds unless its teacher changes it. An answer is judged by the limit of the moment, so a new limit neither gives nor takes away mastery.
 - **Can mastery be lost?** The spec says "exactly when", so no. A mastered family that is missed later is both mastered and shaky.
 - **Does a quick answer count just after a wrong one,** when the student has been shown the solution? By "exactly when" it does, though it may not be real recall. The fact stays shaky, and comes back the next day.
+- **Do tablets work offline?** This assumes not. An answer counts for the day on which the server gets it, so a tablet's date can't earn mastery. But a tablet that held answers back overnight could make one day's work count as two.
 - **Which facts are drilled?** Both parts run from 0 to 10, which gives 66 families and 242 facts, up to 10+10 and 20−10.
 
 ## Rules that must always hold
 1. A family's facts come from its three numbers, and each fact belongs to exactly one family.
 2. A fact is mastered exactly when it has three correct answers within the time limit, on three different calendar days in the school's time zone.
 3. A wrong answer never makes a fact's next review later.
-4. Families are reviewed whole, and a fact that was answered wrong or slowly comes back sooner than if it had been quick.
+4. Families are reviewed whole, and a fact that was answered wrong or slowly comes back sooner than one that was recalled.
 5. A tablet can post answers only for students in its own classroom.
 6. An answer counts once, however often a tablet sends it.
 7. A teacher never sees or changes another teacher's class.
+
+## Other rules
+- An answer that takes exactly the time limit is quick. A pass is wrong.
+- A wrong answer starts a fact's gaps again from 2 days, and a slow one halves the gap. A quick answer ahead of time restarts the gap without widening it.
+- A fact that's missed and then answered quickly on the same day comes back the next day.
+- A family that has been started stays due until each of its facts has been answered.
+- A drill has the shaky families first, then the most overdue, and then new ones, smallest whole first. It offers up to five new ones, less one for each shaky family.
+- A tablet may post an answer to any fact, whether or not it was due.
+- An answer's `id` is unique for its student, for good. Using one again for a different answer gets 409.
+- In the CSV a family is mastered, shaky, learning or not started, whichever comes first in that order.
+- Changing SCHOOL_TIME_ZONE doesn't change the days of earlier answers.
+- Another class's students get 404, as does another teacher's class. A tablet on a teacher's route gets 401, and so does a teacher on a tablet's.
+- A tablet's key works until it's revoked or its class is deleted, whatever happens to the teacher who made it.
+- Deleting a class or a student deletes their answers for good. A student can't move between classes, but a class can be renamed and handed over.
+- A teacher who still has a class can't be removed. An invitation's code lasts a week.
+- A teacher can add classes until they have 200, a class has at most 200 students and 200 tablets, and a student at most 10,000 answers a day. More gets 409.

@@ -34,15 +34,15 @@ data Marked is Json { outcome: Outcome, solution: Int, is_mastered: Bool, next_r
 fn post_answer(tablet: SignedIn<Text>, edit tx: Tx, student_id: Int, posted: Posted) -> Marked {
   classroom = access.lock_classroom_of(edit tx, tablet)
   answering = classroom.lock_student(edit tx, student_id)
-  today = calendar.today()
   answer = Answer {
     fact: posted.fact,
     given: error.check_field("answer", posted.answer, "is needed"),
     took_ms: posted.took_ms,
     limit_ms: classes.time_limit_ms(edit tx, classroom),
-    day: today,
+    day: calendar.today(),
   }
 
+  family = answer.fact.family()
   var known = cards.load(edit tx, answering.student)
   earlier = find_answer(edit tx, answering, posted.id)
   if earlier is some(first) {
@@ -50,14 +50,14 @@ fn post_answer(tablet: SignedIn<Text>, edit tx: Tx, student_id: Int, posted: Pos
   } else {
     add_answer(edit tx, answering, posted.id, answer)
     known.record(answer)
-    cards.save(edit tx, answering, answer.fact, known.card(answer.fact, today))
+    cards.save_family(edit tx, answering, known, family)
   }
 
   Marked {
     outcome: (earlier else answer).outcome(),
     solution: answer.fact.solution(),
     is_mastered: known.has_mastered(answer.fact),
-    next_review: date_of(known.next_review(answer.fact.family(), today)),
+    next_review: date_of(known.next_review(family) else panic("an answer starts its family")),
   }
 }
 

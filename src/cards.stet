@@ -1,10 +1,10 @@
-// Loads and saves students' progress, as a row for each fact that they've answered.
+// Loads and saves students' progress, as a row for each card.
 import sql { Row }
 import time { Date }
 import server/db { Tx }
 import ./access { Answering, Enrolled, Teacher }
 import ./calendar { date_of }
-import ./facts { Fact }
+import ./facts { Fact, Family }
 import ./progress { Card, Gap, Progress }
 
 data Saved is Row { fact: Fact, due: Date, gap: Gap, missed_on: Date?, quick_days: List<Date> }
@@ -36,16 +36,20 @@ pub fn load_class(edit tx: Tx, teacher: Teacher) -> Map<Int, Progress> {
   students
 }
 
-pub fn save(edit tx: Tx, student: Answering, fact: Fact, card: Card) {
-  saved = Saved {
+fn to_saved(fact: Fact, card: Card) -> Saved {
+  Saved {
     fact,
     due: date_of(card.due),
     gap: card.gap,
     missed_on: card.missed_on.map(date_of),
     quick_days: card.quick_days.map(date_of),
   }
+}
+
+pub fn save_family(edit tx: Tx, student: Answering, known: Progress, family: Family) {
+  rows = family.facts().filter_map(fact => known.cards.get(fact).map(card => to_saved(fact, card)))
 
   // `on conflict do update` isn't allowed on rows whose owner is found through another table.
-  tx.execute("delete from {student.cards()} where fact = {fact}")
-  tx.insert(student.cards(), saved)
+  tx.execute("delete from {student.cards()} where fact = any({family.facts()})")
+  _ = tx.insert_all(student.cards(), rows)
 }

@@ -10,16 +10,14 @@ const most_shaky = 5
 pub fn families_for(student: Progress, today: Day) -> List<Family> {
   // No review that's due is left out, and none is asked for early.
   claim every family in facts.families {
-    if student.has_started(family) {
-      result.has(family) == (student.next_review(family, today) <= today)
-    }
+    if student.has_started(family) { result.has(family) == student.is_due(family, today) }
   }
 
-  due = facts.families.filter(
-    family => student.has_started(family) and student.next_review(family, today) <= today
-  )
-  reviews =
-    due.sorted_by(family => (not student.is_shaky(family), student.next_review(family, today)))
+  due = facts.families.filter(family => student.is_due(family, today))
+  reviews = due.sorted_by(family => {
+    (not student.is_shaky(family), student.next_review(family) else panic("it's due"))
+  })
+
   unstarted = facts.families.filter(family => not student.has_started(family))
   room = most_shaky - facts.families.count(family => student.is_shaky(family))
   if room <= 0 { return reviews }

@@ -78,39 +78,60 @@ pub proof fn misses_come_back_sooner(card: Card, today: Day) {
   claim if card.missed_on != today { card.after(:slow, today).due < card.after(:quick, today).due }
 }
 
-// Has a card for each fact that the student has answered.
+// Has a card for each fact of the families that the student has started.
 pub data Progress { cards: Map<Fact, Card> = Map() }
 
-// A fact that has never been answered is due at once.
+// A fact that has no card is due at once.
 pub fn Progress.card(self, fact: Fact, today: Day) -> Card {
   @cards.get(fact) else Card { due: today }
 }
 
 // A family is reviewed whole, as soon as any of its facts is due. So this is each fact's next
-// review too.
-pub fn Progress.next_review(self, family: Family, today: Day) -> Day {
-  claim every fact in family.facts() { result <= @card(fact, today).due }
-  claim any fact in family.facts() { result == @card(fact, today).due }
+// review too. It's none until the family has been started.
+pub fn Progress.next_review(self, family: Family) -> Day? {
+  claim every fact in family.facts() {
+    if @cards.get(fact) is some(card) { result is some(day) and day <= card.due }
+  }
 
-  family.facts().map(fact => @card(fact, today).due).min() else panic("a family has facts")
+  claim if result is some(day) {
+    any fact in family.facts() { @cards.get(fact) is some(card) and day == card.due }
+  }
+
+  var earliest: Day? = none
+  for fact in family.facts() {
+    if @cards.get(fact) is some(card) { earliest = min(card.due, earliest else card.due) }
+  }
+
+  earliest
+}
+
+pub fn Progress.is_due(self, family: Family, day: Day) -> Bool {
+  claim result == any fact in family.facts() { @cards.get(fact) is some(card) and card.due <= day }
+
+  @next_review(family) is some(due) and due <= day
 }
 
 pub fn Progress.record(edit self, answer: Answer) {
   // A wrong answer never makes any fact's next review later.
   claim every fact: Fact {
-    if answer.given != answer.fact.solution() {
-      @next_review(fact.family(), answer.day) <= (old self).next_review(fact.family(), answer.day)
+    if answer.given != answer.fact.solution()
+        and (old self).next_review(fact.family()) is some(before) {
+      @is_due(fact.family(), before)
     }
   }
 
   // The whole family comes back the same day after a wrong answer, and by the next after a slow
   // one.
-  claim if answer.given != answer.fact.solution() {
-    @next_review(answer.fact.family(), answer.day) <= answer.day
+  claim if answer.given != answer.fact.solution() { @is_due(answer.fact.family(), answer.day) }
+  claim if answer.took_ms > answer.limit_ms {
+    @next_review(answer.fact.family()) is some(day) and day <= answer.day + 1
   }
 
-  claim if answer.took_ms > answer.limit_ms {
-    @next_review(answer.fact.family(), answer.day) <= answer.day + 1
+  claim every fact in answer.fact.family().facts() { @cards.has(fact) }
+
+  // The family's other facts are due from the day that it's started.
+  for fact in answer.fact.family().facts() {
+    _ = @cards.get_or_insert(fact, Card { due: answer.day })
   }
 
   @cards[answer.fact] = @card(answer.fact, answer.day).after(answer.outcome(), answer.day)
@@ -132,6 +153,4 @@ pub fn Progress.is_shaky(self, family: Family) -> Bool {
   family.facts().any(fact => @cards.get(fact) is some(card) and card.missed_on is not none)
 }
 
-pub fn Progress.has_started(self, family: Family) -> Bool {
-  family.facts().any(fact => @cards.has(fact))
-}
+pub fn Progress.has_started(self, family: Family) -> Bool { @next_review(family) is not none }

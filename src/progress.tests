@@ -57,8 +57,9 @@ test "the gap doubles with each recall, up to 64 days" {
   var student = Progress {}, today = 0, gaps = List<Int>()
   for _ in 0..7 {
     answer_family(edit student, family, :quick, today)
-    gaps.push(student.next_review(family, today) - today)
-    today = student.next_review(family, today)
+    review = student.next_review(family) else panic("it has been started")
+    gaps.push(review - today)
+    today = review
   }
 
   expect gaps == [2, 4, 8, 16, 32, 64, 64]
@@ -85,11 +86,18 @@ test "a missed family stays shaky until it's recalled on a later day" {
   family = fact("3+5").family()
   var student = after([(each(:wrong, :slow), 0)])
   answer_family(edit student, family, :quick, 0)
-  expect student.is_shaky(family) and student.next_review(family, 0) == 1
+  expect student.is_shaky(family) and student.next_review(family) == 1
   answer_family(edit student, family, :quick, 1)
-  expect not student.is_shaky(family) and student.next_review(family, 1) == 3
+  expect not student.is_shaky(family) and student.next_review(family) == 3
 }
 
 test "a family stays due until each of its facts has been answered" {
-  expect after([(:quick, 5)]).next_review(fact("3+5").family(), 5) == 5
+  expect after([(:quick, 5)]).next_review(fact("3+5").family()) == 5
+}
+
+test "a first, wrong answer to a fact doesn't move the review of a family that was started earlier" {
+  var student = after([(:slow, 0)])
+  expect student.next_review(fact("3+5").family()) == 0
+  for asked in ["5+3", "8-3", "8-5"] { student.record(answer_to(fact(asked), :wrong, 1)) }
+  expect student.next_review(fact("3+5").family()) == 0
 }

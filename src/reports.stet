@@ -10,7 +10,7 @@ import ./access { Teacher }
 import ./calendar { date_of }
 import ./cards
 import ./facts { Fact, Family }
-import ./progress { Day, Progress }
+import ./progress { Progress }
 import ./students { Student }
 
 pub fn add_routes(edit router: http.Router<Text>) {
@@ -86,22 +86,21 @@ data StudentReport is Json { name: Text, items: List<FamilyReport> }
 fn show_student(teacher: Teacher, edit tx: Tx, id: Int) -> StudentReport {
   student = teacher.classroom.student(edit tx, id)
   known = cards.load(edit tx, student)
-  today = calendar.today()
-  started = facts.families.filter(family => known.has_started(family))
   StudentReport {
     name: student.name,
-    items: started.map(family => report_family(known, family, today)),
+    items: facts.families.filter_map(family => report_family(known, family)),
   }
 }
 
-fn report_family(known: Progress, family: Family, today: Day) -> FamilyReport {
+fn report_family(known: Progress, family: Family) -> FamilyReport? {
+  next_review = try known.next_review(family)
   FamilyReport {
     family: family.numbers(),
     is_mastered: known.has_mastered_family(family),
     is_shaky: known.is_shaky(family),
-    next_review: date_of(known.next_review(family, today)),
+    next_review: date_of(next_review),
     facts: family.facts().map(fact => {
-      card = known.card(fact, today)
+      card = known.cards.get(fact) else panic("a started family has all of its cards")
       FactReport {
         fact,
         is_mastered: known.has_mastered(fact),

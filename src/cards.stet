@@ -18,9 +18,18 @@ fn Saved.card(self) -> Card {
   }
 }
 
-pub fn load(edit tx: Tx, student: Enrolled) -> Progress {
-  rows = tx.all<Saved>("select fact, due, gap, missed_on, quick_days from {student.cards()}")
+// Each row becomes its fact's card, and there are no others.
+fn from_rows(rows: [Saved]) -> Progress {
+  claim every saved in rows { result.cards.has(saved.fact) }
+  claim every fact, card in result.cards {
+    any saved in rows { saved.fact == fact and saved.card() == card }
+  }
+
   Progress { cards: Map.of(rows, saved => (saved.fact, saved.card())) }
+}
+
+pub fn load(edit tx: Tx, student: Enrolled) -> Progress {
+  from_rows(tx.all<Saved>("select fact, due, gap, missed_on, quick_days from {student.cards()}"))
 }
 
 data OfStudent is Row { student_id: Int, saved: Saved }
@@ -37,6 +46,9 @@ pub fn load_class(edit tx: Tx, teacher: Teacher) -> Map<Int, Progress> {
 }
 
 fn to_saved(fact: Fact, card: Card) -> Saved {
+  // A card reads back as it was, in every field.
+  claim result.fact == fact and result.card() == card
+
   Saved {
     fact,
     due: date_of(card.due),
@@ -46,10 +58,18 @@ fn to_saved(fact: Fact, card: Card) -> Saved {
   }
 }
 
-pub fn save_family(edit tx: Tx, student: Answering, known: Progress, family: Family) {
-  rows = family.facts().filter_map(fact => known.cards.get(fact).map(card => to_saved(fact, card)))
+fn to_rows(known: Progress, family: Family) -> List<Saved> {
+  // The rows read back as all of this family's cards, and no other's.
+  claim every fact: Fact {
+    from_rows(result).cards.get(fact)
+      == if fact.family() == family { known.cards.get(fact) } else { none }
+  }
 
+  family.facts().filter_map(fact => known.cards.get(fact).map(card => to_saved(fact, card)))
+}
+
+pub fn save_family(edit tx: Tx, student: Answering, known: Progress, family: Family) {
   // `on conflict do update` isn't allowed on rows whose owner is found through another table.
   tx.execute("delete from {student.cards()} where fact = any({family.facts()})")
-  _ = tx.insert_all(student.cards(), rows)
+  _ = tx.insert_all(student.cards(), to_rows(known, family))
 }

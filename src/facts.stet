@@ -74,6 +74,15 @@ pub proof fn each_fact_is_in_exactly_one_family(fact: Fact, family: Family) {
 // In the order that they're taught, which is by their wholes.
 pub const families: List<Family> = list_families()
 
+pub proof fn each_family_is_listed_once(family: Family) {
+  claim families.count_of(family) == 1
+  claim families.has(family)
+}
+
+pub proof fn smaller_wholes_come_first() {
+  claim every i in 1..families.size { families[i - 1].whole() <= families[i].whole() }
+}
+
 fn list_families() -> List<Family> {
   var listed = List<Family>()
   for large in 0..=largest_part {

@@ -3,7 +3,7 @@ import ./facts { Fact }
 import ./progress { Answer, Day, Progress }
 
 // Whether this is a correct answer to `fact`, within the time limit.
-spec fn is_recall(answer: Answer, fact: Fact) -> Bool {
+pub spec fn is_recall(answer: Answer, fact: Fact) -> Bool {
   solution = if fact.operation is :plus { fact.left + fact.right } else { fact.left - fact.right }
   answer.fact == fact
     and answer.given is some(given)

@@ -64,7 +64,9 @@ fn Card.after(self, outcome: Outcome, today: Day) -> Card {
         // Practice ahead of time restarts the gap, but doesn't widen it.
         next.gap = (if @due <= today { 2 * @gap } else { @gap }).clamp(first_gap, longest_gap)
         next.due = today + next.gap
-        next.missed_on = none
+
+        // Today may be before the miss, if the clock or the school's time zone has been set back.
+        if @missed_on is some(missed) and missed < today { next.missed_on = none }
       }
     }
   }
@@ -149,8 +151,14 @@ pub fn Progress.has_mastered_family(self, family: Family) -> Bool {
   family.facts().all(fact => @has_mastered(fact))
 }
 
+pub fn Progress.has_missed(self, fact: Fact) -> Bool {
+  @cards.get(fact) is some(card) and card.missed_on is not none
+}
+
 pub fn Progress.is_shaky(self, family: Family) -> Bool {
-  family.facts().any(fact => @cards.get(fact) is some(card) and card.missed_on is not none)
+  claim result == any fact: Fact { fact.family() == family and @has_missed(fact) }
+
+  family.facts().any(fact => @has_missed(fact))
 }
 
 pub fn Progress.has_started(self, family: Family) -> Bool { @next_review(family) is not none }

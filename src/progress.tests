@@ -101,3 +101,7 @@ test "a first, wrong answer to a fact doesn't move the review of a family that w
   for asked in ["5+3", "8-3", "8-5"] { student.record(answer_to(fact(asked), :wrong, 1)) }
   expect student.next_review(fact("3+5").family()) == 0
 }
+
+test "a clock that goes back doesn't end a family's shakiness" {
+  expect after([(each(:wrong, :slow), 5), (:quick, 4)]).is_shaky(fact("3+5").family())
+}

@@ -1,5 +1,5 @@
 import csv
-import server/scenarios
+import server/scenarios { start }
 import ./answers { Desk, new_desk, post, skip_to }
 import ./main { with_server }
 import ./students { new_student }
@@ -47,6 +47,18 @@ test "a student's report shows the days behind each fact" {
         + `"next_review":"2027-03-05","facts":[`
         + `{"fact":"5+5","is_mastered":true,"quick_days":["2027-03-02","2027-03-03","2027-03-04"]},`
         + `{"fact":"10-5","is_mastered":false,"quick_days":[],"missed_on":"2027-03-04"}]}`
+  })
+}
+
+test "a new time zone keeps the days of earlier answers, and going back a day ends no shakiness" {
+  with_server(() => {
+    desk = new_desk("ann")
+    _ = (post(desk, "a", "4+4", 8), post(desk, "b", "4+4", 9))
+    start(["SCHOOL_TIME_ZONE=Pacific/Honolulu"])  // It's still Sunday there.
+    _ = post(desk, "c", "4+4", 8)
+    report = desk.class.teacher.get("{desk.class.path}/students/{desk.student_id}/progress")
+    expect report.json_at("items.0.facts.0.quick_days") == `["2027-03-01","2027-02-28"]`
+    expect report.json_at("items.0.is_shaky") == "true"
   })
 }
 

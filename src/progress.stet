@@ -17,6 +17,10 @@ pub data Answer is Row {
 pub type Outcome = quick | slow | wrong
 
 pub fn Answer.outcome(self) -> Outcome {
+  spec is_correct = @given is some(given) and given == @fact.solution()
+  claim (result is :quick) == (is_correct and @took_ms <= @limit_ms)
+  claim (result is :wrong) == not is_correct
+
   if @given != @fact.solution() { :wrong } else if @took_ms > @limit_ms { :slow } else { :quick }
 }
 
@@ -80,6 +84,21 @@ pub proof fn misses_come_back_sooner(card: Card, today: Day) {
   claim if card.missed_on != today { card.after(:slow, today).due < card.after(:quick, today).due }
 }
 
+// The gaps in the words of README.md and NOTES.md.
+pub proof fn gaps_double_from_2_to_64_days(card: Card, today: Day) {
+  claim card.after(:wrong, today).gap == 0 and card.after(:slow, today).gap == card.gap / 2
+
+  spec wait = card.after(:quick, today).due - today
+  claim if card.missed_on == today {
+    wait == 1 and card.after(:quick, today).gap == card.gap
+  } else {
+    wait == card.after(:quick, today).gap
+  }
+
+  claim if card.missed_on != today and card.due <= today { wait == max(2, min(2 * card.gap, 64)) }
+  claim if card.missed_on != today and card.due > today { wait == max(2, card.gap) }
+}
+
 // Has a card for each fact of the families that the student has started.
 pub data Progress { cards: Map<Fact, Card> = Map() }
 
@@ -131,8 +150,32 @@ pub fn Progress.record(edit self, answer: Answer) {
 
   claim every fact in answer.fact.family().facts() { @cards.has(fact) }
 
+  // Only a correct answer puts a fact off until another day, and never for more than 64.
+  claim (@card(answer.fact, answer.day).due > answer.day)
+    == (answer.given == answer.fact.solution())
+  claim @card(answer.fact, answer.day).due <= answer.day + 64
+
+  // This ties the claims about `Card.after` to real answers.
+  claim @card(answer.fact, answer.day)
+    == (old self).card(answer.fact, answer.day).after(answer.outcome(), answer.day)
+
+  // No other fact gains or loses anything, and no other family is started, so only this family has
+  // to be saved.
+  claim every fact: Fact {
+    if fact != answer.fact { @card(fact, answer.day) == (old self).card(fact, answer.day) }
+  }
+
+  claim every fact: Fact {
+    if fact.family() != answer.fact.family() { @cards.get(fact) == (old self).cards.get(fact) }
+  }
+
   // The family's other facts are due from the day that it's started.
+  prove every fact in answer.fact.family().facts() { fact.family() == answer.fact.family() }
   for fact in answer.fact.family().facts() {
+    invariant every other: Fact {
+      if other.family() != answer.fact.family() { @cards.get(other) == (old self).cards.get(other) }
+    }
+
     _ = @cards.get_or_insert(fact, Card { due: answer.day })
   }
 
@@ -161,4 +204,8 @@ pub fn Progress.is_shaky(self, family: Family) -> Bool {
   family.facts().any(fact => @has_missed(fact))
 }
 
-pub fn Progress.has_started(self, family: Family) -> Bool { @next_review(family) is not none }
+pub fn Progress.has_started(self, family: Family) -> Bool {
+  claim result == any fact in family.facts() { @cards.has(fact) }
+
+  @next_review(family) is not none
+}

@@ -32,6 +32,44 @@ data Posted is Json { id: AnswerId, fact: Fact, answer: Int??, took_ms: Millisec
 data Marked is Json { outcome: Outcome, solution: Int, is_mastered: Bool, next_review: Date }
 
 fn post_answer(tablet: SignedIn<Text>, edit tx: Tx, student_id: Int, posted: Posted) -> Marked {
+  // What's saved is what was posted, with the server's day and the class's time limit.
+  claim before add_answer(_, _, id, answer) {
+    id == posted.id
+      and answer.fact == posted.fact
+      and some(answer.given) == posted.answer
+      and answer.took_ms == posted.took_ms
+      and (any calendar.today() returned day { answer.day == day })
+      and (any classes.time_limit_ms(_, _) returned limit { answer.limit_ms == limit })
+  }
+
+  // Cards are loaded under the student's lock, so another tablet's answer can't be overwritten.
+  claim before cards.load(_, student) {
+    any access.Classroom.lock_student(_, _, id) returned locked {
+      id == student_id and locked.student == student
+    }
+  }
+
+  // The cards that are saved are the loaded ones, with that answer recorded once.
+  claim before cards.save_family(_, _, saved, family) {
+    any cards.load(_, _) returned loaded {
+      any add_answer(_, _, _, answer) returned _ {
+        identical(saved, loaded.after(answer)) and family == answer.fact.family()
+      }
+    }
+  }
+
+  // The reply is about the cards that were saved.
+  claim if succeeds {
+    every cards.save_family(_, _, saved, family) returned _ {
+      result.is_mastered == saved.has_mastered(posted.fact)
+        and saved.next_review(family).map(date_of) == result.next_review
+    }
+  }
+
+  // A tablet is told that its answer was taken only if it's a repeat, or its cards were saved.
+  claim if succeeds { find_answer returned some(_) or cards.save_family returned _ }
+  claim add_answer.calls.size <= 1
+
   classroom = access.lock_classroom_of(edit tx, tablet)
   answering = classroom.lock_student(edit tx, student_id)
   answer = Answer {
@@ -49,7 +87,7 @@ fn post_answer(tablet: SignedIn<Text>, edit tx: Tx, student_id: Int, posted: Pos
     if not is_repeat(answer, first) { fail error.conflict(code: "id_reused") }
   } else {
     add_answer(edit tx, answering, posted.id, answer)
-    known.record(answer)
+    known = known.after(answer)
     cards.save_family(edit tx, answering, known, family)
   }
 

@@ -57,7 +57,7 @@ test "two classmates' saved progress is what their own answers give in memory" (
       reply = post(desks[Int(turn.child)], "{n}", "{answer.fact}", given, answer.took_ms)
 
       edit model = models[Int(turn.child)]
-      model.record(answer)
+      model = model.after(answer)
       expect reply.text_at("outcome") == turn.outcome.name
       expect reply.json_at("is_mastered") == "{model.has_mastered(answer.fact)}"
       expect Date.parse(reply.text_at("next_review"))

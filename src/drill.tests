@@ -25,7 +25,7 @@ test "a student with five shaky families gets no new ones" {
 
 test "a family's unanswered facts come before its answered ones" {
   var student = Progress {}
-  student.record(answer_to(fact("3+5"), :quick, 0))
+  student = student.after(answer_to(fact("3+5"), :quick, 0))
   asked = facts_for(student, fact("3+5").family(), 0).map(one => "{one}")
   expect asked.join(" ") == "5+3 8-3 8-5 3+5"
 }
@@ -34,7 +34,7 @@ test "a family's unanswered facts come before its answered ones" {
 fn drill_for_a_day(edit student: Progress, today: Day, edit outcomes: List<Outcome>) {
   while families_for(student, today).first() is some(family) {
     asked = facts_for(student, family, today)[0]
-    student.record(answer_to(asked, outcomes.pop() else :quick, today))
+    student = student.after(answer_to(asked, outcomes.pop() else :quick, today))
   }
 }
 

@@ -13,6 +13,7 @@ import server/session_sql
 import ./access
 import ./answers
 import ./calendar
+import ./cards
 import ./classes
 import ./database
 import ./questions
@@ -20,6 +21,29 @@ import ./reports
 import ./students
 import ./tablets
 import ./teachers
+
+// An answer is saved only for a student who was looked up in the class of a tablet's key.
+claim before answers.add_answer(_, student, _, _) inside db.change {
+  any access.lock_classroom_of(_, _) returned own {
+    any access.Classroom.lock_student(classroom, _, _) returned locked {
+      classroom == own and locked == student
+    }
+  }
+}
+
+// It's saved only if its id was looked for under the student's lock, and wasn't found.
+claim before answers.add_answer(_, student, id, _) inside db.change {
+  last answers.find_answer(_, student, id) returned none
+}
+
+// Cards are replaced only for a student whose answer was just saved.
+claim before cards.save_family(_, student, _, _) inside db.change {
+  answers.add_answer(_, student, _, _) returned _ and cards.load(_, student.student) returned _
+}
+
+// No other code gets a table of answers or cards that it could write to.
+claim never uses access.Answering.answers except [answers.add_answer, answers.find_answer]
+claim never uses access.Answering.cards except [cards.save_family]
 
 fn add_routes(edit router: http.Router<Text>) {
   teachers.add_routes(edit router)

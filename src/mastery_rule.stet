@@ -32,7 +32,7 @@ pub fn is_mastered_after(history: [Answer], fact: Fact) -> Bool {
   for at, answer in history {
     invariant agrees(student.card(fact, 0).quick_days, history[..at], fact)
 
-    student.record(answer)
+    student = student.after(answer)
   }
 
   spec days = student.card(fact, 0).quick_days

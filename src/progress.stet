@@ -132,54 +132,60 @@ pub fn Progress.is_due(self, family: Family, day: Day) -> Bool {
   @next_review(family) is some(due) and due <= day
 }
 
-pub fn Progress.record(edit self, answer: Answer) {
+pub fn Progress.after(take self, answer: Answer) -> Progress {
   // A wrong answer never makes any fact's next review later.
   claim every fact: Fact {
-    if answer.given != answer.fact.solution()
-        and (old self).next_review(fact.family()) is some(before) {
-      @is_due(fact.family(), before)
+    if answer.given != answer.fact.solution() and @next_review(fact.family()) is some(before) {
+      result.is_due(fact.family(), before)
     }
   }
 
   // The whole family comes back the same day after a wrong answer, and by the next after a slow
   // one.
-  claim if answer.given != answer.fact.solution() { @is_due(answer.fact.family(), answer.day) }
-  claim if answer.took_ms > answer.limit_ms {
-    @next_review(answer.fact.family()) is some(day) and day <= answer.day + 1
+  claim if answer.given != answer.fact.solution() {
+    result.is_due(answer.fact.family(), answer.day)
   }
 
-  claim every fact in answer.fact.family().facts() { @cards.has(fact) }
+  claim if answer.took_ms > answer.limit_ms {
+    result.next_review(answer.fact.family()) is some(day) and day <= answer.day + 1
+  }
+
+  claim every fact in answer.fact.family().facts() { result.cards.has(fact) }
 
   // Only a correct answer puts a fact off until another day, and never for more than 64.
-  claim (@card(answer.fact, answer.day).due > answer.day)
+  claim (result.card(answer.fact, answer.day).due > answer.day)
     == (answer.given == answer.fact.solution())
-  claim @card(answer.fact, answer.day).due <= answer.day + 64
+  claim result.card(answer.fact, answer.day).due <= answer.day + 64
 
   // This ties the claims about `Card.after` to real answers.
-  claim @card(answer.fact, answer.day)
-    == (old self).card(answer.fact, answer.day).after(answer.outcome(), answer.day)
+  claim result.card(answer.fact, answer.day)
+    == @card(answer.fact, answer.day).after(answer.outcome(), answer.day)
 
   // No other fact gains or loses anything, and no other family is started, so only this family has
   // to be saved.
   claim every fact: Fact {
-    if fact != answer.fact { @card(fact, answer.day) == (old self).card(fact, answer.day) }
+    if fact != answer.fact { result.card(fact, answer.day) == @card(fact, answer.day) }
   }
 
   claim every fact: Fact {
-    if fact.family() != answer.fact.family() { @cards.get(fact) == (old self).cards.get(fact) }
+    if fact.family() != answer.fact.family() { result.cards.get(fact) == @cards.get(fact) }
   }
 
   // The family's other facts are due from the day that it's started.
+  var next = self
   prove every fact in answer.fact.family().facts() { fact.family() == answer.fact.family() }
   for fact in answer.fact.family().facts() {
     invariant every other: Fact {
-      if other.family() != answer.fact.family() { @cards.get(other) == (old self).cards.get(other) }
+      if other.family() != answer.fact.family() {
+        next.cards.get(other) == (old self).cards.get(other)
+      }
     }
 
-    _ = @cards.get_or_insert(fact, Card { due: answer.day })
+    _ = next.cards.get_or_insert(fact, Card { due: answer.day })
   }
 
-  @cards[answer.fact] = @card(answer.fact, answer.day).after(answer.outcome(), answer.day)
+  next.cards[answer.fact] = next.card(answer.fact, answer.day).after(answer.outcome(), answer.day)
+  next
 }
 
 pub fn Progress.has_mastered(self, fact: Fact) -> Bool {

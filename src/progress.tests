@@ -11,12 +11,15 @@ pub fn answer_to(asked: Fact, outcome: Outcome, day: Day) -> Answer {
 }
 
 pub fn answer_family(edit student: Progress, family: Family, outcome: Outcome, day: Day) {
-  for asked in family.facts() { student.record(answer_to(asked, outcome, day)) }
+  for asked in family.facts() { student = student.after(answer_to(asked, outcome, day)) }
 }
 
 fn after(history: [(Outcome, Day)]) -> Progress {
   var student = Progress {}
-  for (outcome, day) in history { student.record(answer_to(fact("3+5"), outcome, day)) }
+  for (outcome, day) in history {
+    student = student.after(answer_to(fact("3+5"), outcome, day))
+  }
+
   student
 }
 
@@ -98,7 +101,7 @@ test "a family stays due until each of its facts has been answered" {
 test "a first, wrong answer to a fact doesn't move the review of a family that was started earlier" {
   var student = after([(:slow, 0)])
   expect student.next_review(fact("3+5").family()) == 0
-  for asked in ["5+3", "8-3", "8-5"] { student.record(answer_to(fact(asked), :wrong, 1)) }
+  for asked in ["5+3", "8-3", "8-5"] { student = student.after(answer_to(fact(asked), :wrong, 1)) }
   expect student.next_review(fact("3+5").family()) == 0
 }
 

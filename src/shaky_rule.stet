@@ -36,7 +36,7 @@ pub fn is_missed_after(history: [Answer], fact: Fact) -> Bool {
             none
           }
 
-    student.record(answer)
+    student = student.after(answer)
     spec last_miss = if is_miss(answer, fact) { at } else { last_miss }
   }
 

@@ -1,9 +1,12 @@
+import json
 import server/access_test { Customer }
 import server/scenarios
-import ./answers { new_desk, post }
+import server/test_db
+import ./answers { Desk, desk_in, new_desk, post }
 import ./main { with_server }
+import ./students { TestClass, add_class }
 import ./tablets { new_tablet }
-import ./teachers { logged_in }
+import ./teachers { logged_in, new_teacher }
 
 with scenarios
 
@@ -30,4 +33,118 @@ test "each route keeps one class's teacher and tablets out of another class" {
     :shared_input("POST /join", "code"),
     :outlives_removal("POST /join"),
   ])
+}
+
+// Tries each of a tablet's routes on its own student and on another class's.
+fn expect_kept_to_its_class(own: Desk, other: Desk) {
+  saved = test_db.rows("select * from answer order by student_id, id")
+  expect post(Desk { ..copy other, tablet: own.tablet }, "stray", "3+5", 8).status() == 404
+  expect own.tablet.get("/students/{other.student_id}/next").status() == 404
+  expect test_db.rows("select * from answer order by student_id, id") == saved
+
+  expect post(own, "a", "3+5", 8).status() == 200
+  expect own.tablet.get("/students/{own.student_id}/next").status() == 200
+  roster = own.tablet.get("/students")
+  expect roster.int_at("items.size") == 1 and roster.int_at("items.0.id") == own.student_id
+}
+
+// The admin reaches every class, but a key that the admin makes doesn't.
+test "a tablet is kept to its class, even if its teacher has another" {
+  is_admin = each(false, true)
+  with_server(() => {
+    (name, teacher) = if is_admin {
+      ("admin", logged_in("admin"))
+    } else {
+      ("ann", new_teacher("ann").client)
+    }
+
+    (first, second) = (desk_in(add_class(name, teacher)), desk_in(add_class(name, teacher)))
+    expect_kept_to_its_class(first, second)
+    expect_kept_to_its_class(second, first)
+  })
+}
+
+test "a teacher can't reach one class's students or tablets through their other class" {
+  with_server(() => {
+    first = new_desk("ann")
+    (ann, second) = (copy first.class.teacher, desk_in(add_class("ann", first.class.teacher)))
+    _ = post(first, "a", "3+5", 7)
+    student = "{second.class.path}/students/{first.student_id}"
+    tablet_id = ann.get("{first.class.path}/tablets").text_at("items.0.id")
+    expect ann.get("{student}/progress").status() == 404
+    expect ann.patch(student, `{"name":"Zoe"}`).status() == 404
+    expect ann.delete(student).status() == 404
+    expect ann.delete("{second.class.path}/tablets/{tablet_id}").status() == 404
+    expect ann.get("{second.class.path}/progress").json_at("items")
+      == `[{"id":2,"name":"ann's student","mastered":[],"shaky":[]}]`
+
+    expect ann.delete(second.class.path).status() == 204
+    expect post(first, "b", "3+5", 8).status() == 200
+  })
+}
+
+fn hand_over(class: TestClass, teacher_id: Str) {
+  body = json.object().put("teacher_id", teacher_id).finish()
+  expect logged_in("admin").put("{class.path}/teacher", body).status() == 200
+}
+
+test "a tablet stays with a class that's handed over, and gains neither teacher's other class" {
+  with_server(() => {
+    (ann, bo) = (new_teacher("ann"), new_teacher("bo"))
+    (moved, kept) = (desk_in(add_class("ann", ann.client)), desk_in(add_class("ann", ann.client)))
+    bos = desk_in(add_class("bo", bo.client))
+    hand_over(moved.class, bo.id)
+    for other in [kept, bos] {
+      expect_kept_to_its_class(moved, other)
+      expect_kept_to_its_class(other, moved)
+    }
+  })
+}
+
+test "a class that's handed over is closed to its old teacher, and open to its new one" {
+  with_server(() => {
+    (desk, bo) = (new_desk("ann"), new_teacher("bo"))
+    (ann, path) = (copy desk.class.teacher, copy desk.class.path)
+    tablet = "{path}/tablets/{ann.get("{path}/tablets").text_at("items.0.id")}"
+    student = "{path}/students/{desk.student_id}"
+    hand_over(desk.class, bo.id)
+    expect ann.get("/classes").int_at("items.size") == 0
+
+    reads = [
+      "{path}/students",
+      "{path}/tablets",
+      "{path}/progress",
+      "{path}/progress.csv",
+      "{student}/progress",
+    ]
+    for address in reads {
+      expect ann.get(address).status() == 404 and bo.client.get(address).status() == 200
+    }
+
+    for (method, address, body, status) in [
+      ("PATCH", path, "\{}", 200),
+      ("POST", "{path}/students", `{"name":"Zoe"}`, 201),
+      ("PATCH", student, `{"name":"Max"}`, 200),
+      ("DELETE", student, "", 204),
+      ("DELETE", tablet, "", 204),
+    ] {
+      expect ann.call(method, address, body).status() == 404
+      expect bo.client.call(method, address, body).status() == status
+    }
+
+    expect desk.tablet.get("/students").status() == 401
+    expect ann.post("{path}/tablets", `{"name":"Red","password":"ann's password"}`).status() == 404
+  })
+}
+
+test "a key still works once the teacher who made it has been reset or removed" {
+  with_server(() => {
+    (admin, ann, bo) = (logged_in("admin"), new_teacher("ann"), new_teacher("bo"))
+    desk = desk_in(add_class("ann", ann.client))
+    expect admin.post("/teachers/{ann.id}/reset", "").status() == 201
+    expect post(desk, "a", "3+5", 8).status() == 200
+    hand_over(desk.class, bo.id)
+    expect admin.delete("/teachers/{ann.id}").status() == 204
+    expect post(desk, "b", "3+5", 8).status() == 200
+  })
 }

@@ -14,12 +14,13 @@ with scenarios
 // A student at a tablet.
 pub data Desk { class: TestClass, tablet: TestClient, student_id: Int }
 
-pub fn new_desk(teacher_name: Str) -> Desk {
-  class = new_class(teacher_name)
+pub fn new_desk(teacher_name: Str) -> Desk { desk_in(new_class(teacher_name)) }
+
+pub fn desk_in(class: TestClass) -> Desk {
   Desk {
     class,
     tablet: new_tablet(class).client,
-    student_id: new_student(class, "{teacher_name}'s student"),
+    student_id: new_student(class, "{class.teacher_name}'s student"),
   }
 }
 

@@ -10,7 +10,10 @@ with scenarios
 pub data TestClass { teacher_name: Text, teacher: TestClient, path: Text }
 
 pub fn new_class(teacher_name: Str) -> TestClass {
-  teacher = new_teacher(teacher_name).client
+  add_class(teacher_name, new_teacher(teacher_name).client)
+}
+
+pub fn add_class(teacher_name: Str, teacher: TestClient) -> TestClass {
   added = teacher.post("/classes", json.object().put("name", "{teacher_name}'s class").finish())
   TestClass { teacher_name, teacher, path: "/classes/{added.int_at("id")}" }
 }

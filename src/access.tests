@@ -1,7 +1,8 @@
 import json
 import server/access_test { Customer }
-import server/scenarios
+import server/scenarios { anonymous }
 import server/test_db
+import server/two_worlds
 import ./answers { Desk, desk_in, new_desk, post }
 import ./main { with_server }
 import ./students { TestClass, add_class }
@@ -146,5 +147,26 @@ test "a key still works once the teacher who made it has been reset or removed" 
     hand_over(desk.class, bo.id)
     expect admin.delete("/teachers/{ann.id}").status() == 204
     expect post(desk, "b", "3+5", 8).status() == 200
+  })
+}
+
+// A count, an order or a refusal could give these away without showing them.
+test "nobody outside a class can learn a student's name, or that they've answered" {
+  set_time_limit(5m)
+  two_worlds.run(with_server, worlds => {
+    (zoes, bos) = (new_desk("ann"), new_desk("bo"))
+    next_door = desk_in(add_class("ann", zoes.class.teacher))
+    outsiders = [copy next_door.tablet, copy bos.class.teacher, copy bos.tablet, anonymous()]
+    _ = worlds.secretly(owner: zoes.class.teacher, outsiders: outsiders, () => {
+      _ = post(zoes, "a", "3+5", 7)
+      zoes.class.teacher.patch("{zoes.class.path}/students/{zoes.student_id}", `{"name":"Zoe"}`)
+    })
+
+    // It would tell if the name or the answer's id were refused as taken.
+    _ = bos.class.teacher.post("{bos.class.path}/students", `{"name":"Zoe"}`)
+    for desk in [next_door, bos] {
+      _ = post(Desk { ..copy zoes, tablet: desk.tablet }, "a", "3+5", 8)
+      _ = post(desk, "a", "3+5", 8)
+    }
   })
 }

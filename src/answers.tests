@@ -2,10 +2,9 @@
 import json
 import tasks
 import time
-import server/db
 import server/scenarios { Reply, TestClient, becomes_true, kill, move_clock, start, wait }
 import server/test_db
-import ./main { with_server }
+import ./main { expect_one_winner, race_to_write, run_sql, with_server }
 import ./students { TestClass, new_class, new_student }
 import ./tablets { new_tablet }
 
@@ -137,20 +136,33 @@ test "answers that two tablets post at once all count, once each" {
   })
 }
 
+fn add_9999_answers() {
+  run_sql("""
+    insert into answer
+    select 1, n::text, '0+0', 0, 900, 3000, '2027-03-01' from generate_series(1, 9999) n
+    """)
+}
+
 test "a student posts at most 10,000 answers a day" {
   with_server(() => {
     desk = new_desk("ann")
-    with db.Pool = db.new_pool(), db.Db = test_db.of_scene() {
-      db.transaction(tx => tx.execute(db.unchecked("""
-        insert into answer
-        select 1, n::text, '0+0', 0, 900, 3000, '2027-03-01' from generate_series(1, 9999) n
-        """)))
-    }
-
+    add_9999_answers()
     expect post(desk, "a", "3+5", 8).status() == 200
     expect post(desk, "b", "3+5", 8).text_at("code") == "too_many_answers"
     skip_to("2027-03-02T15:00:00Z")
     expect post(desk, "b", "3+5", 8).status() == 200
+  })
+}
+
+test "of three answers that are counted before any is saved, one gets the day's last place" {
+  with_server(() => {
+    first = new_desk("ann")
+    desks = List.filled_by(3, _ => Desk { ..copy first, tablet: new_tablet(first.class).client })
+    add_9999_answers()
+    replies = race_to_write("answer", i => post(desks[i], "tablet {i}", "3+5", 8))
+    expect_one_winner(replies, 200, "too_many_answers")
+    classmate = Desk { ..copy first, student_id: new_student(first.class, "Max") }
+    expect post(classmate, "a", "3+5", 8).status() == 200
   })
 }
 

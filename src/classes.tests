@@ -1,6 +1,6 @@
 import tasks
 import server/scenarios { anonymous }
-import ./main { with_server }
+import ./main { expect_one_winner, race_to_write, run_sql, with_server }
 import ./teachers { logged_in, new_teacher }
 
 with scenarios
@@ -64,5 +64,21 @@ test "two changes to a class at once are both kept" {
     classes = ann.get("/classes")
     expect classes.text_at("items.0.name") == "3B"
       and classes.int_at("items.0.time_limit_ms") == 5000
+  })
+}
+
+test "of three classes that are counted before any is saved, one gets the last place" {
+  with_server(() => {
+    (ann, bo) = (new_teacher("ann").client, new_teacher("bo").client)
+    _ = ann.post("/classes", `{"name":"2B"}`)
+    run_sql(
+      "insert into class (teacher_id, name) select teacher_id, name from class, generate_series(1, 198)"
+    )
+    replies = race_to_write("class", _ => ann.post("/classes", `{"name":"2B"}`))
+    expect_one_winner(replies, 201, "too_many_classes")
+
+    // Each teacher has their own 200, and so does the admin, who sees everyone's.
+    expect bo.post("/classes", `{"name":"2C"}`).status() == 201
+    expect logged_in("admin").post("/classes", `{"name":"2D"}`).status() == 201
   })
 }

@@ -1,7 +1,7 @@
 import json
 import tasks
 import server/scenarios { TestClient }
-import ./main { with_server }
+import ./main { expect_one_winner, race_to_write, run_sql, with_server }
 import ./teachers { new_teacher }
 
 with scenarios
@@ -53,5 +53,17 @@ test "a class has at most 200 students, even if several are added at once" {
       () => tasks.map_index(3, _ => class.teacher.post(path, `{"name":"Zoe"}`).status()),
     )
     expect statuses.sorted() == [201, 409, 409]
+  })
+}
+
+test "of three students who are counted before any is saved, one gets the last place" {
+  with_server(() => {
+    class = new_class("ann")
+    run_sql("insert into student (class_id, name) select 1, 'Max' from generate_series(1, 199)")
+    replies =
+      race_to_write("student", _ => class.teacher.post("{class.path}/students", `{"name":"Zoe"}`))
+    expect_one_winner(replies, 201, "too_many_students")
+    other = add_class("ann", class.teacher)
+    expect class.teacher.post("{other.path}/students", `{"name":"Zoe"}`).status() == 201
   })
 }

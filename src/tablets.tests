@@ -1,7 +1,7 @@
 import json
-import server/scenarios { TestClient, anonymous, as_user }
-import ./main { with_server }
-import ./students { TestClass, new_class, new_student }
+import server/scenarios { TestClient, anonymous, as_user, wait }
+import ./main { expect_one_winner, race_to_write, with_server }
+import ./students { TestClass, add_class, new_class, new_student }
 
 with scenarios
 
@@ -54,5 +54,41 @@ test "a key ends when it's revoked, or with its class" {
     expect anns.teacher.get("{anns.path}/tablets").text_at("items.0.id") == kept.id
     expect anns.teacher.delete(anns.path).status() == 204
     expect kept.client.get("/students").status() == 401
+  })
+}
+
+test "a class has at most 200 tablets, even if several are added at once" {
+  set_time_limit(5m)
+  with_server(() => {
+    class = new_class("ann")
+    first = new_tablet(class)
+    for _ in 1..199 { _ = new_tablet(class) }
+    (path, body) = ("{class.path}/tablets", `{"name":"Red","password":"ann's password"}`)
+    expect_one_winner(
+      race_to_write("st_key", _ => class.teacher.post(path, body)),
+      201,
+      "too_many_keys",
+    )
+    expect class.teacher.get(path).int_at("items.size") == 200
+
+    // The limit is each class's own, and a revoked key frees its place.
+    expect class.teacher.post("{add_class("ann", class.teacher).path}/tablets", body).status()
+      == 201
+    expect class.teacher.delete("{path}/{first.id}").status() == 204
+    expect class.teacher.post(path, body).status() == 201
+  })
+}
+
+test "a key that's made while its class is being deleted doesn't outlast the class" {
+  with_server(() => {
+    class = new_class("ann")
+    replies = race_to_write("st_key", i => {
+      wait(300ms * i)
+      if i == 1 { return class.teacher.delete(class.path) }
+      class.teacher.post("{class.path}/tablets", `{"name":"Red","password":"ann's password"}`)
+    })
+
+    expect replies.map(reply => reply.status()) == [201, 204, 404]
+    expect as_user("Red").with_login(replies[0], token_at: "key").get("/students").status() == 401
   })
 }

@@ -5,8 +5,9 @@ import time
 import server/scenarios { Reply, TestClient, becomes_true, kill, move_clock, start, wait }
 import server/test_db
 import ./main { expect_one_winner, race_to_write, run_sql, with_server }
-import ./students { TestClass, new_class, new_student }
+import ./students { TestClass, add_class, new_class, new_student }
 import ./tablets { new_tablet }
+import ./teachers { logged_in }
 
 with scenarios
 
@@ -109,6 +110,50 @@ test "an answer that's sent again on later days counts once" {
   })
 }
 
+test "an id can't be used again for another fact or time, but a classmate can use it" {
+  with_server(() => {
+    desk = new_desk("ann")
+    first = post(desk, "a", "3+5", 8)
+    expect post(desk, "a", "3+5", 8).body == first.body
+    expect post(desk, "a", "5+3", 8).text_at("code") == "id_reused"
+    expect post(desk, "a", "3+5", 8, took_ms: 901).text_at("code") == "id_reused"
+    classmate = Desk { ..copy desk, student_id: new_student(desk.class, "Max") }
+    expect post(classmate, "a", "5+3", 8).status() == 200
+    expect saved_answers() == 2
+  })
+}
+
+fn set_limit(class: TestClass, limit_ms: Int) {
+  body = json.object().put("time_limit_ms", limit_ms).finish()
+  expect logged_in("admin").patch(class.path, body).status() == 200
+}
+
+test "each class has its own time limit" {
+  with_server(() => {
+    strict = new_desk("ann")
+    easy = desk_in(add_class("ann", strict.class.teacher))
+    set_limit(easy.class, 5000)
+    expect post(strict, "a", "3+5", 8, 4000).text_at("outcome") == "slow"
+    expect post(easy, "a", "3+5", 8, 4000).text_at("outcome") == "quick"
+    expect easy.tablet.get("/students/{easy.student_id}/next").int_at("time_limit_ms") == 5000
+  })
+}
+
+test "a new time limit neither gives nor takes away mastery" {
+  with_server(() => {
+    desk = new_desk("ann")
+    for day in 1..=3 {
+      _ = (post(desk, "quick {day}", "3+5", 8), post(desk, "slow {day}", "5+3", 8, 4000))
+      move_clock(24h)
+    }
+
+    set_limit(desk.class, 5000)
+    expect post(desk, "a", "5+3", 8, 4000).json_at("is_mastered") == "false"
+    set_limit(desk.class, 1)
+    expect masters(desk, "b")
+  })
+}
+
 test "an answer and its card are saved together, whatever fails" {
   set_time_limit(5m)
   with_server(() => {
@@ -172,6 +217,16 @@ test "a student's answers are deleted with them" {
     _ = post(desk, "a", "3+5", 8)
     expect desk.class.teacher.delete("{desk.class.path}/students/{desk.student_id}").status() == 204
     expect saved_answers() == 0 and post(desk, "b", "3+5", 8).status() == 404
+  })
+}
+
+test "deleting a class deletes its students' answers and cards, and no others" {
+  with_server(() => {
+    (anns, bos) = (new_desk("ann"), new_desk("bo"))
+    _ = (post(anns, "a", "3+5", 8), post(bos, "a", "4+4", 8))
+    expect anns.class.teacher.delete(anns.class.path).status() == 204
+    expect test_db.rows("select fact from answer") == [["4+4"]]
+    expect test_db.rows("select fact from card order by fact") == [["4+4"], ["8-4"]]
   })
 }
 

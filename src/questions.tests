@@ -33,6 +33,17 @@ test "a family comes back at once if wrong, the next day if slow, and in two day
   })
 }
 
+test "a review comes due at the school's midnight" {
+  with_server(() => {
+    desk = new_desk("ann")
+    _ = (post(desk, "a", "4+4", 8), post(desk, "b", "8-4", 4))
+    skip_to("2027-03-03T04:58:00Z")
+    expect next(desk).json_at("items.0.family") == "[0,0,0]"
+    skip_to("2027-03-03T05:00:00Z")
+    expect next(desk).json_at("items.0.family") == "[4,4,8]"
+  })
+}
+
 test "a tablet can't ask about another class's student" {
   with_server(() => {
     (anns, bos) = (new_desk("ann"), new_desk("bo"))

@@ -84,6 +84,21 @@ test "the download has each student's standing in each family" {
   })
 }
 
+test "a class's reports keep its students' progress apart" {
+  with_server(() => {
+    desk = new_desk("ann")
+    abes = Desk { ..copy desk, student_id: new_student(desk.class, "Abe") }
+    practice(desk)
+    _ = post(abes, "a", "4+4", 9)
+    report = desk.class.teacher.get("{desk.class.path}/progress")
+    expect report.json_at("items.0") == `{"id":2,"name":"Abe","mastered":[],"shaky":[[4,4,8]]}`
+    expect report.json_at("items.1")
+      == `{"id":1,"name":"ann's student","mastered":[[4,4,8]],"shaky":[[5,5,10]]}`
+    expect downloaded(desk)[1..].map(row => row[..4].join(","))
+      == ["2,Abe,0,0", "1,ann's student,1,3"]
+  })
+}
+
 test "a student's name can't break a row, or run as a formula" {
   with_server(() => {
     desk = new_desk("ann")

@@ -1,5 +1,5 @@
 import json
-import server/scenarios { Reply, TestClient, anonymous, as_user }
+import server/scenarios { Reply, TestClient, anonymous, as_user, move_clock }
 import ./main { with_server }
 
 with scenarios
@@ -41,6 +41,18 @@ test "only the admin invites, and a code works once" {
     expect logged_in("admin").get("/teachers").text_at("items.1.name") == "ann"
     expect logged_in("ann").post("/teachers", `{"name":"bo"}`).status() == 403
     expect logged_in("ann").get("/teachers").status() == 403
+  })
+}
+
+test "an invitation's code lasts a week" {
+  with_server(() => {
+    admin = logged_in("admin")
+    anns = admin.post("/teachers", `{"name":"ann"}`).text_at("code")
+    bos = admin.post("/teachers", `{"name":"bo"}`).text_at("code")
+    move_clock(24h * 7 - 1m)
+    expect try_join(anns, "ann's password").status() == 204
+    move_clock(2m)
+    expect try_join(bos, "bo's password").status() == 403
   })
 }
 

@@ -1,5 +1,7 @@
 // Drills a school's students on addition and subtraction facts. NOTES.md lists the rules that must
 // always hold, database.stet has the tables, and access.stet says who may reach which rows.
+// mastery_rule.stet and shaky_rule.stet hold only proofs, and are imported so that a release has
+// them.
 
 import cores
 import settings
@@ -16,8 +18,10 @@ import ./calendar
 import ./cards
 import ./classes
 import ./database
+import ./mastery_rule
 import ./questions
 import ./reports
+import ./shaky_rule
 import ./students
 import ./tablets
 import ./teachers

@@ -65,6 +65,9 @@ fn download_class(teacher: Teacher, edit tx: Tx) -> http.Response {
 
 // Mastery comes first, so a slip on the day doesn't take it off a report card.
 fn standing(known: Progress, family: Family) -> Literal {
+  // A report card says that a family is mastered exactly when each of its facts is.
+  claim (result == "mastered") == every fact in family.facts() { known.has_mastered(fact) }
+
   if known.has_mastered_family(family) { return "mastered" }
   if known.is_shaky(family) { return "shaky" }
   if known.has_started(family) { "learning" } else { "not started" }

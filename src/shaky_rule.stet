@@ -40,6 +40,7 @@ pub fn is_missed_after(history: [Answer], fact: Fact) -> Bool {
     spec last_miss = if is_miss(answer, fact) { at } else { last_miss }
   }
 
+  // Only the last miss can be the one that the claim asks for.
   prove student.has_missed(fact) == is_open_miss(history, fact, last_miss)
   student.has_missed(fact)
 }

@@ -6,6 +6,7 @@
 - **Does a quick answer count just after a wrong one,** when the student has been shown the solution? By "exactly when" it does, though it may not be real recall. The fact stays shaky, and comes back the next day.
 - **Do tablets work offline?** This assumes not. An answer counts for the day on which the server gets it, so a tablet's date can't earn mastery. But a tablet that held answers back overnight could make one day's work count as two.
 - **Which facts are drilled?** Both parts run from 0 to 10, which gives 66 families and 242 facts, up to 10+10 and 20−10.
+- **Should handing a class over end its tablets' keys?** This assumes not, so that the tablets keep working. But a former teacher who kept a key can still list the students and post their answers, until the new teacher revokes it.
 
 ## Rules that must always hold
 1. A family's facts come from its three numbers, and each fact belongs to exactly one family.
@@ -25,7 +26,8 @@
 - A tablet may post an answer to any fact, whether or not it was due.
 - An answer's `id` is unique for its student, for good. Using one again for a different answer gets 409.
 - In the CSV a family is mastered, shaky, learning or not started, whichever comes first in that order.
-- Changing SCHOOL_TIME_ZONE doesn't change the days of earlier answers.
+- Changing SCHOOL_TIME_ZONE doesn't change the days of earlier answers. If it or the clock is set back, a quick answer that's dated before a miss leaves the family shaky.
+- Classes and students are numbered in order across the school, so an id shows how many were added before it.
 - Another class's students get 404, as does another teacher's class. A tablet on a teacher's route gets 401, and so does a teacher on a tablet's.
 - A tablet's key works until it's revoked or its class is deleted, whatever happens to the teacher who made it.
 - Deleting a class or a student deletes their answers for good. A student can't move between classes, but a class can be renamed and handed over.

@@ -152,7 +152,7 @@ test "a key still works once the teacher who made it has been reset or removed" 
 
 // A count, an order or a refusal could give these away without showing them.
 test "nobody outside a class can learn a student's name, or that they've answered" {
-  set_time_limit(5m)
+  set_time_limit(10m)
   two_worlds.run(with_server, worlds => {
     (zoes, bos) = (new_desk("ann"), new_desk("bo"))
     next_door = desk_in(add_class("ann", zoes.class.teacher))

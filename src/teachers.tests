@@ -67,6 +67,17 @@ test "a reset shuts a teacher out until they use the new code" {
   })
 }
 
+test "a new teacher isn't given the account of a namesake who has been reset" {
+  with_server(() => {
+    (admin, smith) = (logged_in("admin"), new_teacher("Smith"))
+    _ = smith.client.post("/classes", `{"name":"2B"}`)
+    code = admin.post("/teachers/{smith.id}/reset", "").text_at("code")
+    expect admin.post("/teachers", `{"name":"smith"}`).status() == 409
+    expect try_join(code, "Smith's password").status() == 204
+    expect logged_in("Smith").get("/classes").int_at("items.size") == 1
+  })
+}
+
 test "a teacher changes their password, and logs out" {
   with_server(() => {
     ann = new_teacher("ann").client

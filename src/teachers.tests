@@ -1,6 +1,6 @@
 import json
 import server/scenarios { Reply, TestClient, anonymous, as_user, move_clock }
-import ./main { with_server }
+import ./main { expect_one_winner, race_to_write, with_server }
 
 with scenarios
 
@@ -75,6 +75,62 @@ test "a new teacher isn't given the account of a namesake who has been reset" {
     expect admin.post("/teachers", `{"name":"smith"}`).status() == 409
     expect try_join(code, "Smith's password").status() == 204
     expect logged_in("Smith").get("/classes").int_at("items.size") == 1
+  })
+}
+
+type Step = invite | join | reset | remove | wait_a_week
+type Spelling = Int where 0 <= it <= 2
+
+// `code` is the one that the teacher was last handed, while it should work.
+data Account { id: Text, code: Text? }
+
+test "adding a teacher makes a new account or is refused, whatever has happened to the others" (
+  steps: [(Step, Spelling); 12],
+) {
+  set_time_limit(5m)
+  with_server(() => {
+    var known = Map<Text, Account>(), ids = Set<Text>()
+    for (step, spelling) in steps {
+      admin = logged_in("admin")
+      name = ["smith", "Smith", "jo@school.example"][spelling]
+      key = name.lower_ascii()
+      match (step, known.get(key)) {
+        (:wait_a_week, _) => {
+          move_clock(24h * 7 + 1m)
+          for _, edit account in known { account.code = none }
+        }
+        (_, none) => {
+          added = admin.post("/teachers", json.object().put("name", name).finish())
+          expect added.status() == 201 and not ids.has(added.text_at("id"))
+          ids.add(added.text_at("id"))
+          known[key] = Account { id: added.text_at("id"), code: added.text_at("code") }
+        }
+        (:invite, some(_)) => {
+          expect admin.post("/teachers", json.object().put("name", name).finish()).status() == 409
+        }
+        (:join, some(account)) => if account.code is some(code) {
+          expect try_join(code, "a good password").status() == 204
+          expect try_login(name, "a good password").text_at("id") == account.id
+          known[key] = Account { id: account.id, code: none }
+        }
+        (:reset, some(account)) => {
+          code = admin.post("/teachers/{account.id}/reset", "").text_at("code")
+          known[key] = Account { id: account.id, code }
+        }
+        (:remove, some(account)) => {
+          expect admin.delete("/teachers/{account.id}").status() == 204
+          _ = known.swap_remove(key)
+        }
+      }
+    }
+  })
+}
+
+test "of three teachers of one name who are added at once, one gets an account" {
+  with_server(() => {
+    admin = logged_in("admin")
+    replies = race_to_write("st_member", _ => admin.post("/teachers", `{"name":"ann"}`))
+    expect_one_winner(replies, 201, "taken")
   })
 }
 

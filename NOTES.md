@@ -32,4 +32,5 @@
 - A tablet's key works until it's revoked or its class is deleted, whatever happens to the teacher who made it.
 - Deleting a class or a student deletes their answers for good. A student can't move between classes, but a class can be renamed and handed over.
 - A teacher who still has a class can't be removed. An invitation's code lasts a week.
+- No two teachers have the same name, ignoring case. Adding a second gets 409, even if the first hasn't joined or has been reset. So a code that's lost or has expired is replaced by a reset.
 - A teacher can add classes until they have 200, a class has at most 200 students and 200 tablets, and a student at most 10,000 answers a day. More gets 409.

@@ -39,9 +39,16 @@ fn log_out(teacher: SignedIn<Text>, request: Request) -> Response {
 data NewTeacher is Json { name: Text }
 
 fn invite(admin: Staff<Text>, edit tx: Tx, new: NewTeacher) -> Response {
+  // This refuses a name that's taken, even by a teacher who has no password yet.
+  added = members.add_account(edit tx, new.name, members.no_password(), accounts)
+  give_code(admin, edit tx, added.to_member())
+}
+
+// The library finds the account by its name, and any earlier code for it stops working.
+fn give_code(admin: Staff<Text>, edit tx: Tx, teacher: Member) -> Response {
   code = auth.new_token()
   invited =
-    password_reset.invite_by_hand(edit tx, new.name, code, members.as_staff(admin), accounts)
+    password_reset.invite_by_hand(edit tx, teacher.name, code, members.as_staff(admin), accounts)
   invited.to_response(201).with_token("code", code)
 }
 
@@ -49,7 +56,8 @@ fn find_teacher(_: Staff<Text>, take _key: http.CallKey, id: Text) -> Member {
   error.found(members_sql.get(id))
 }
 
-// For a forgotten or a stolen password. It stops working at once, and so do the sessions.
+// For a lost code, or a forgotten or a stolen password. It stops working at once, and so do the
+// sessions.
 fn invite_again(admin: Staff<Text>, edit tx: Tx, teacher: Member) -> Response {
   members.set_password(
     edit tx,
@@ -58,7 +66,7 @@ fn invite_again(admin: Staff<Text>, edit tx: Tx, teacher: Member) -> Response {
     members.as_staff(admin),
     accounts,
   )
-  invite(admin, edit tx, NewTeacher { name: teacher.name })
+  give_code(admin, edit tx, teacher)
 }
 
 data Join is Json { code: Text, password: Password }

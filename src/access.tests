@@ -1,10 +1,10 @@
 import json
 import server/access_test { Customer }
-import server/scenarios { anonymous }
+import server/scenarios { anonymous, wait }
 import server/test_db
 import server/two_worlds
 import ./answers { Desk, desk_in, new_desk, post }
-import ./main { with_server }
+import ./main { race_to_write, with_server }
 import ./students { TestClass, add_class }
 import ./tablets { new_tablet }
 import ./teachers { logged_in, new_teacher }
@@ -135,6 +135,43 @@ test "a class that's handed over is closed to its old teacher, and open to its n
 
     expect desk.tablet.get("/students").status() == 401
     expect ann.post("{path}/tablets", `{"name":"Red","password":"ann's password"}`).status() == 404
+  })
+}
+
+// The old teacher's change is held up after they've been let in, as when a tablet is posting.
+test "an old teacher's change can't be saved after their class has been handed over" {
+  change = each(0..5)
+  with_server(() => {
+    (desk, bo, admin) = (new_desk("ann"), new_teacher("bo"), logged_in("admin"))
+    (ann, path) = (copy desk.class.teacher, copy desk.class.path)
+    (students, tablets) = ("{path}/students", "{path}/tablets")
+    (student, tablet) = (desk.student_id, ann.get(tablets).text_at("items.0.id"))
+    (table_name, list, method, address, body, status): (
+      Sql,
+      Text,
+      Str,
+      Text,
+      Str,
+      Int,
+    ) = match change {
+      0 => ("student", students, "DELETE", "{students}/{student}", "", 204)
+      1 => ("student", students, "PATCH", "{students}/{student}", `{"name":"Max"}`, 200)
+      2 => ("student", students, "POST", students, `{"name":"Max"}`, 201)
+      3 => ("st_key", tablets, "DELETE", "{tablets}/{tablet}", "", 204)
+      else =>
+        ("st_key", tablets, "POST", tablets, `{"name":"Red","password":"ann's password"}`, 201)
+    }
+
+    replies = race_to_write(table_name, i => {
+      wait(300ms * i)
+      if i != 1 { return ann.call(method, address, body) }
+      _ = admin.put("{path}/teacher", json.object().put("teacher_id", bo.id).finish())
+      bo.client.get(list)
+    })
+
+    // What the new teacher first saw is still so.
+    expect replies[1].body == bo.client.get(list).body
+    expect replies.map(reply => Int(reply.status())) == [status, 200, 404]
   })
 }
 

@@ -8,4 +8,4 @@ limits src/main.stet
   // One file says which rows a statement can reach. Plain SQL can reach any.
   only src/access may use server/tables
   nobody may use db.unchecked
-  only src/tablets may use api_keys_sql.device_key_rights
+  only src/access may use api_keys_sql.device_key_rights, api_keys_sql.revoke_device_keys

@@ -42,9 +42,11 @@ pub fn all_classes(_: Staff<Text>) -> sql.Writable<Classes, sql.Everyone> { Clas
 // A class that the caller has been let into.
 pub check Classroom { pub readonly id: Int }
 
-pub fn Classroom.class(self) -> sql.Writable<Classes, sql.Everyone> {
+fn Classroom.writable_class(self) -> sql.Writable<Classes, sql.Everyone> {
   Classes.rows().where("id = {@id}")
 }
+
+pub fn Classroom.class(self) -> sql.Rows<Classes> { @writable_class().read_only() }
 
 // The teacher of the class in the path, or the admin. Anyone else gets 404.
 pub check Teacher { pub readonly signed_in: SignedIn<Text>, pub readonly classroom: Classroom }
@@ -60,16 +62,38 @@ pub Teacher is verbs.Caller<Text> {
   }
 }
 
-// Has the class's changes take turns. It fails with 404 if the class was deleted or handed over
-// during the wait.
-pub fn Teacher.lock_class(self, edit tx: Tx) {
-  _ = error.found(
+// A class that is locked until the commit, so that its changes take turns and it can't be handed
+// over during one. The class, its students and its keys can't be changed without one.
+pub check Managing { classroom: Classroom }
+
+// It fails with 404 if the class was deleted or handed over since the teacher was let in.
+pub fn Teacher.lock_class(self, edit tx: Tx) -> Managing {
+  id = error.found(
     tx.one<Int>("select id from {classes_of(@signed_in)} where id = {@classroom.id} for update")
   )
+  Managing { classroom: Classroom { id } }
 }
 
+pub fn Managing.class(self) -> sql.Writable<Classes, sql.Everyone> { @classroom.writable_class() }
+
 // To api_keys_sql a class is one device, which has a key for each tablet.
-pub fn Teacher.device_id(self) -> Text { "{@classroom.id}" }
+fn Classroom.device_id(self) -> Text { "{@id}" }
+
+pub fn Teacher.keys(self) -> List<api_keys_sql.Key> {
+  api_keys_sql.list_device_keys(@classroom.device_id())
+}
+
+pub fn Managing.key_rights(self) -> api_keys_sql.Rights {
+  api_keys_sql.device_key_rights(@classroom.device_id())
+}
+
+pub fn Managing.revoke_key(self, edit tx: Tx, id: Str) {
+  api_keys_sql.revoke_device_keys(edit tx, @classroom.device_id(), id)
+}
+
+pub fn Managing.revoke_all_keys(self, edit tx: Tx) {
+  api_keys_sql.revoke_device_keys(edit tx, @classroom.device_id())
+}
 
 fn classroom_of_device(device_id: Str) -> Classroom {
   Classroom { id: device_id.to_int() else panic("a device's id is its class's") }
@@ -98,9 +122,13 @@ pub Students is row_ids.Table {
   fn column() -> row_ids.Column { Students.whole(Classes.whole()).ids_in("id") }
 }
 
-pub fn Classroom.students(self) -> sql.Writable<Students> {
-  Students.under(@class().as_parents()).writable().under_parent(@id)
+fn Classroom.writable_students(self) -> sql.Writable<Students> {
+  Students.under(@writable_class().as_parents()).writable().under_parent(@id)
 }
+
+pub fn Classroom.students(self) -> sql.Rows<Students> { @writable_students().read_only() }
+
+pub fn Managing.students(self) -> sql.Writable<Students> { @classroom.writable_students() }
 
 pub type Cards {}
 
@@ -129,7 +157,7 @@ pub fn Classroom.student(self, edit tx: Tx, id: Int) -> Enrolled {
 }
 
 fn Enrolled.writable_cards(self) -> sql.Writable<Cards> {
-  Cards.under(@classroom.students().as_parents()).writable().under_parent(@id)
+  Cards.under(@classroom.writable_students().as_parents()).writable().under_parent(@id)
 }
 
 pub fn Enrolled.cards(self) -> sql.Rows<Cards> { @writable_cards().read_only() }
@@ -138,17 +166,17 @@ pub fn Enrolled.cards(self) -> sql.Rows<Cards> { @writable_cards().read_only() }
 pub check Answering { pub readonly student: Enrolled }
 
 pub fn Classroom.lock_student(self, edit tx: Tx, id: Int) -> Answering {
-  name = error.found(tx.one<Text>("select name from {@students()} where id = {id} for update"))
+  name = error.found(tx.one<Text>("select name from {@writable_students()} where id = {id} for update"))
   Answering { student: Enrolled { id, name, classroom: Classroom { id: @id } } }
 }
 
 pub fn Answering.cards(self) -> sql.Writable<Cards> { @student.writable_cards() }
 
 pub fn Answering.answers(self) -> sql.Writable<Answers> {
-  Answers.under(@student.classroom.students().as_parents()).writable().under_parent(@student.id)
+  Answers.under(@student.classroom.writable_students().as_parents()).writable().under_parent(@student.id)
 }
 
 // Only a teacher reads a whole class's progress.
 pub fn Teacher.cards(self) -> sql.Rows<Cards> {
-  Cards.under(@classroom.students().as_parents()).readable()
+  Cards.under(@classroom.writable_students().as_parents()).readable()
 }

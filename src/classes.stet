@@ -2,7 +2,6 @@
 import error
 import json { Json }
 import sql { Row }
-import server/api_keys_sql
 import server/db { Page, Tx }
 import server/http { Created, SignedIn, Staff }
 import server/owned
@@ -51,8 +50,7 @@ fn add_class(caller: SignedIn<Text>, edit tx: Tx, new: Choices) -> Created<Class
 }
 
 fn change_class(teacher: Teacher, edit tx: Tx, patch: http.Patch<Choices>) -> Class {
-  teacher.lock_class(edit tx)
-  class = teacher.classroom.class()
+  class = teacher.lock_class(edit tx).class()
   chosen =
     patch.applied_to(row.required(tx.one<Choices>("select name, time_limit_ms from {class}")))
   row.required(tx.execute_one<Class>("""
@@ -61,9 +59,9 @@ fn change_class(teacher: Teacher, edit tx: Tx, patch: http.Patch<Choices>) -> Cl
 }
 
 fn delete_class(teacher: Teacher, edit tx: Tx) {
-  teacher.lock_class(edit tx)
-  api_keys_sql.revoke_device_keys(edit tx, teacher.device_id())
-  tx.must_change("delete from {teacher.classroom.class()}")
+  managing = teacher.lock_class(edit tx)
+  managing.revoke_all_keys(edit tx)
+  tx.must_change("delete from {managing.class()}")
 }
 
 data NewTeacher is Json { teacher_id: Text }

@@ -37,8 +37,7 @@ fn list_for_tablet(tablet: SignedIn<Text>) -> Roster {
 data Named is Json { name: Name }
 
 fn add_student(teacher: Teacher, edit tx: Tx, new: Named) -> Created<Student> {
-  teacher.lock_class(edit tx)
-  students = teacher.classroom.students()
+  students = teacher.lock_class(edit tx).students()
   count = row.required(tx.one<Int>("select count(*) from {students}"))
   if count >= max_students_per_class { fail error.conflict(code: "too_many_students") }
   Created(

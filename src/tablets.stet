@@ -37,7 +37,7 @@ fn listed(key: Key) -> Listed {
 }
 
 fn list_tablets(teacher: Teacher) -> Tablets {
-  Tablets { items: api_keys_sql.list_device_keys(teacher.device_id()).map(listed) }
+  Tablets { items: teacher.keys().map(listed) }
 }
 
 data NewTablet is Json { name: Name, password: Password }
@@ -49,10 +49,9 @@ fn confirm_teacher(teacher: Teacher, take _key: CallKey, request: Request, new: 
 }
 
 fn add_tablet(teacher: Teacher, edit tx: Tx, name: Name) -> Response {
-  teacher.lock_class(edit tx)
+  rights = teacher.lock_class(edit tx).key_rights()
   token = auth.new_prefixed_token("tablet_")
   options = api_keys_sql.Options { sessions: accounts.sessions() }
-  rights = api_keys_sql.device_key_rights(teacher.device_id())
   key = api_keys_sql.add(
     edit tx,
     teacher.signed_in,

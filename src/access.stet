@@ -166,14 +166,17 @@ pub fn Enrolled.cards(self) -> sql.Rows<Cards> { @writable_cards().read_only() }
 pub check Answering { pub readonly student: Enrolled }
 
 pub fn Classroom.lock_student(self, edit tx: Tx, id: Int) -> Answering {
-  name = error.found(tx.one<Text>("select name from {@writable_students()} where id = {id} for update"))
+  name =
+    error.found(tx.one<Text>("select name from {@writable_students()} where id = {id} for update"))
   Answering { student: Enrolled { id, name, classroom: Classroom { id: @id } } }
 }
 
 pub fn Answering.cards(self) -> sql.Writable<Cards> { @student.writable_cards() }
 
 pub fn Answering.answers(self) -> sql.Writable<Answers> {
-  Answers.under(@student.classroom.writable_students().as_parents()).writable().under_parent(@student.id)
+  Answers.under(@student.classroom.writable_students().as_parents())
+    .writable()
+    .under_parent(@student.id)
 }
 
 // Only a teacher reads a whole class's progress.

@@ -50,11 +50,13 @@ fn add_student(teacher: Teacher, edit tx: Tx, new: Named) -> Created<Student> {
 }
 
 fn rename_student(teacher: Teacher, edit tx: Tx, id: Int, new: Named) -> Student {
+  students = teacher.lock_class(edit tx).students()
   error.found(tx.execute_one<Student>("""
-    update {teacher.classroom.students()} set name = {new.name} where id = {id} returning id, name
+    update {students} set name = {new.name} where id = {id} returning id, name
     """))
 }
 
 fn remove_student(teacher: Teacher, edit tx: Tx, id: Int) {
-  tx.must_change("delete from {teacher.classroom.students()} where id = {id}")
+  students = teacher.lock_class(edit tx).students()
+  tx.must_change("delete from {students} where id = {id}")
 }

@@ -36,9 +36,7 @@ fn listed(key: Key) -> Listed {
   Listed { id: key.id, name: key.label, added_by: key.creator, last_used_at: key.last_used_at }
 }
 
-fn list_tablets(teacher: Teacher) -> Tablets {
-  Tablets { items: teacher.keys().map(listed) }
-}
+fn list_tablets(teacher: Teacher) -> Tablets { Tablets { items: teacher.keys().map(listed) } }
 
 data NewTablet is Json { name: Name, password: Password }
 
@@ -71,5 +69,5 @@ fn find_tablet(teacher: Teacher, take _key: CallKey, id: Text) -> Text {
 }
 
 fn revoke_tablet(teacher: Teacher, edit tx: Tx, id: Text) {
-  api_keys_sql.revoke_device_keys(edit tx, teacher.device_id(), id)
+  teacher.lock_class(edit tx).revoke_key(edit tx, id)
 }

@@ -1,8 +1,8 @@
 import csv
 import server/scenarios { start }
 import ./answers { Desk, new_desk, post, skip_to }
-import ./main { with_server }
-import ./students { new_student }
+import ./main { run_sql, with_server }
+import ./students { new_class, new_student }
 
 with scenarios
 
@@ -105,5 +105,24 @@ test "a student's name can't break a row, or run as a formula" {
     _ = (new_student(desk.class, "=1+1"), new_student(desk.class, "O\"Hara,\nZoë"))
     expect downloaded(desk).map(row => row[1])
       == ["student", "'=1+1", "O\"Hara,\nZoë", "ann's student"]
+  })
+}
+
+// A test counts a request's CPU time in steps, so twice the largest class stands for the largest on
+// a machine that's slow or busy.
+test "the largest class's reports are sent with time to spare, once everything is mastered" {
+  set_time_limit(5m)
+  with_server(() => {
+    class = new_class("ann")
+    run_sql("insert into student (class_id, name) select 1, 'Max' from generate_series(1, 400)")
+    run_sql("""
+      insert into card
+      select student.id, fact, '2027-03-09', 8, '2027-03-01', '\{2027-02-23,2027-02-25,2027-03-01}'
+      from student, generate_series(0, 10) a, generate_series(0, 10) b,
+        unnest(array[a || '+' || b, a + b || '-' || b]) fact
+      """)
+    sheet = class.teacher.get("{class.path}/progress.csv")
+    expect sheet.status() == 200 and sheet.body.count(",66,242,") == 400
+    expect class.teacher.get("{class.path}/progress").int_at("items.399.mastered.size") == 66
   })
 }

@@ -147,7 +147,8 @@ Answers is tables.OfParent {
   outlives = ["fact"]  // It names a fact, and not a row of card.
 }
 
-// A student who was found in the caller's class. Their progress can't be reached without one.
+// A student who was found in the caller's class. Their progress can't be reached without one, so a
+// statement returns at most one student's cards. A whole class's take too long to read at once.
 pub check Enrolled { id: Int, pub readonly name: Text, classroom: Classroom }
 
 // Another class's student gets 404, as if they didn't exist.
@@ -177,9 +178,4 @@ pub fn Answering.answers(self) -> sql.Writable<Answers> {
   Answers.under(@student.classroom.writable_students().as_parents())
     .writable()
     .under_parent(@student.id)
-}
-
-// Only a teacher reads a whole class's progress.
-pub fn Teacher.cards(self) -> sql.Rows<Cards> {
-  Cards.under(@classroom.writable_students().as_parents()).readable()
 }

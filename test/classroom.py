@@ -115,6 +115,9 @@ def run_class():
     rows = download(teacher, path)
     assert len(rows) == 200
     assert all(row[2:] == ["66", "242"] + ["mastered"] * 66 for row in rows)
+    with ThreadPoolExecutor(30) as pool:
+        downloads = pool.map(lambda _: send(teacher, "GET", f"{path}/progress.csv"), range(30))
+        assert len(timed("30 CSVs at once", lambda: set(downloads))) == 1
     report = timed("report", lambda: call(teacher, "GET", f"{path}/progress"))
     assert [len(student["mastered"]) for student in report["items"]] == [66] * 200
     timed("delete", lambda: send(teacher, "DELETE", path))

@@ -2,7 +2,7 @@
 import sql { Row }
 import time { Date }
 import server/db { Tx }
-import ./access { Answering, Enrolled, Teacher }
+import ./access { Answering, Enrolled }
 import ./calendar { date_of }
 import ./facts { Fact, Family }
 import ./progress { Card, Gap, Progress }
@@ -30,19 +30,6 @@ fn from_rows(rows: [Saved]) -> Progress {
 
 pub fn load(edit tx: Tx, student: Enrolled) -> Progress {
   from_rows(tx.all<Saved>("select fact, due, gap, missed_on, quick_days from {student.cards()}"))
-}
-
-data OfStudent is Row { student_id: Int, saved: Saved }
-
-// By student's id. It leaves out those who haven't answered anything.
-pub fn load_class(edit tx: Tx, teacher: Teacher) -> Map<Int, Progress> {
-  var students = Map<Int, Progress>()
-  for found in tx.all<OfStudent>("select * from {teacher.cards()}") {
-    edit student = students.get_or_insert(found.student_id, Progress {})
-    student.cards[found.saved.fact] = found.saved.card()
-  }
-
-  students
 }
 
 fn to_saved(fact: Fact, card: Card) -> Saved {

@@ -14,16 +14,21 @@ import ./progress { Progress }
 import ./students { Student }
 
 pub fn add_routes(edit router: http.Router<Text>) {
-  router.query("GET /classes/:class_id/progress", show_class)
-  router.query("GET /classes/:class_id/progress.csv", download_class)
   router.query("GET /classes/:class_id/students/:id/progress", show_student)
+
+  // On a route with a time limit of its own, the CPU limit is for the work between two statements,
+  // and not for the whole class.
+  router.with(http.Options { time_limit: 30s }, group => {
+    group.query("GET /classes/:class_id/progress", show_class)
+    group.query("GET /classes/:class_id/progress.csv", download_class)
+  })
 }
 
 // Every student in the class, by name.
 fn class_progress(edit tx: Tx, teacher: Teacher) -> List<(Student, Progress)> {
-  var started = cards.load_class(edit tx, teacher)
   students.roster(edit tx, teacher.classroom).items.map(student => {
-    (student, started.swap_remove(student.id.value) else Progress {})
+    enrolled = teacher.classroom.student(edit tx, student.id.value)
+    (student, cards.load(edit tx, enrolled))
   })
 }
 

@@ -2,7 +2,7 @@
 import sql { Row }
 import time { Date }
 import server/db { Tx }
-import ./access { Answering, Enrolled }
+import ./access { Answering, Cards, Enrolled }
 import ./calendar { date_of }
 import ./facts { Fact, Family }
 import ./progress { Card, Gap, Progress }
@@ -29,6 +29,11 @@ fn from_rows(rows: [Saved]) -> Progress {
 }
 
 pub fn load(edit tx: Tx, student: Enrolled) -> Progress {
+  // The progress is made from all of the rows that the database returned.
+  claim if succeeds {
+    any db.Tx.all<Saved>(_, _) returned rows { result == from_rows(rows) }
+  }
+
   from_rows(tx.all<Saved>("select fact, due, gap, missed_on, quick_days from {student.cards()}"))
 }
 
@@ -56,6 +61,14 @@ fn to_rows(known: Progress, family: Family) -> List<Saved> {
 }
 
 pub fn save_family(edit tx: Tx, student: Answering, known: Progress, family: Family) {
+  // What goes to the database is this family's rows, made from this progress.
+  claim if succeeds { db.Tx.insert_all<Cards, sql.OneOwner, Saved> returned _ }
+  claim before db.Tx.insert_all<Cards, sql.OneOwner, Saved>(_, _, items) {
+    any to_rows(given, of_family) returned made {
+      identical(given, known) and of_family == family and items == made[..]
+    }
+  }
+
   // `on conflict do update` isn't allowed on rows whose owner is found through another table.
   tx.execute("delete from {student.cards()} where fact = any({family.facts()})")
   _ = tx.insert_all(student.cards(), to_rows(known, family))

@@ -2,14 +2,6 @@
 
 ## Open questions
 - **Should handing a class over, or resetting or removing a teacher, end the tablets' keys?** This assumes not, so that the tablets keep working. But a former teacher who kept a key, or a thief who made one with a stolen password, can still list the students, see their drills and post their answers, until it's revoked. Ending the keys would mean setting every tablet up again.
-- **What is the time limit?** The spec gives no number. Each class has its own, 3 seconds unless its teacher changes it. An answer is judged by the limit of the moment, so a new limit neither gives nor takes away mastery.
-- **Can mastery be lost?** The spec says "exactly when", so no. A mastered family that is missed later is both mastered and shaky.
-- **Does a quick answer count just after a wrong one,** when the student has been shown the solution? By "exactly when" it does, though it may not be real recall. The fact stays shaky, and comes back the next day. But a student who misses a family's facts and then copies their solutions, on three days, gets "mastered" in the CSV. The alternative is not to count a quick answer that follows a wrong one on the same day.
-- **Do tablets work offline?** This assumes not. An answer counts for the day on which the server gets it, so a tablet's date can't earn mastery. But a tablet that held answers back overnight could make one day's work count as two.
-- **Which facts are drilled?** Both parts run from 0 to 10, which gives 66 families and 242 facts, up to 10+10 and 20−10.
-- **Should a day's drill have an end?** New families are offered five at a time, with no daily limit. So a student with no misses isn't done until they've answered all 242 facts, and the tablet has to choose when to stop.
-- **Must a review cover the whole family?** A drill lists all of its facts, but the family drops out once those that were due are answered. So a tablet that asks again after each answer may review just one. Keeping the family due until all are answered would prevent that.
-- **Should a wrong clock or time zone be repairable?** An answer keeps the day that it was given. So moving SCHOOL_TIME_ZONE across midnight can make one day count as two. And if the server's clock was a year ahead, a fact that was missed then isn't due for a year, and stays shaky until then, unless it's missed again.
 
 ## Rules that must always hold
 1. A family's facts come from its three numbers, and each fact belongs to exactly one family.
@@ -21,6 +13,12 @@
 7. A teacher never sees or changes another teacher's class.
 
 ## Other rules
+- Each class has its own time limit, 3 seconds unless its teacher changes it. An answer is judged by the limit of the moment, so a new limit neither gives nor takes away mastery.
+- Mastery is never lost, so a mastered family that is missed later is both mastered and shaky. A quick answer counts toward mastery even after a wrong one that day.
+- Tablets don't work offline. Their `took_ms` is trusted, and an answer counts for the day on which it arrives.
+- Both parts run from 0 to 10, which gives 66 families and 242 facts, up to 10+10 and 20−10.
+- It's the tablet's job to ask all of a family's facts, and to choose when to stop for the day. A family drops out of the drill once the facts that were due are answered, and new families have no daily limit.
+- Days that were recorded under a wrong clock or time zone aren't repaired.
 - An answer that takes exactly the time limit is quick. A pass is wrong.
 - A wrong answer starts a fact's gaps again from 2 days, and a slow one halves the gap. A quick answer ahead of time restarts the gap without widening it.
 - A fact that's missed and then answered quickly on the same day comes back the next day.

@@ -1,7 +1,9 @@
 import json
-import server/scenarios { TestClient, anonymous, as_user, wait }
+import server/scenarios { Reply, TestClient, anonymous, as_user, wait }
+import ./answers { Desk, post }
 import ./main { expect_one_winner, race_to_write, with_server }
 import ./students { TestClass, add_class, new_class, new_student }
+import ./teachers { logged_in, new_teacher }
 
 with scenarios
 
@@ -90,5 +92,46 @@ test "a key that's made while its class is being deleted doesn't outlast the cla
 
     expect replies.map(reply => reply.status()) == [201, 204, 404]
     expect as_user("Red").with_login(replies[0], token_at: "key").get("/students").status() == 401
+  })
+}
+
+// Ann teaches the class, which has the student Zoe. She has added its tablets Red and Blue.
+data School {
+  admin: TestClient,
+  ann: teachers.Teacher,
+  bo: teachers.Teacher,
+  class: TestClass,
+  zoe: Int,
+  red: TestTablet,
+  blue: TestTablet,
+}
+
+fn new_school() -> School {
+  (ann, bo) = (new_teacher("ann"), new_teacher("bo"))
+  class = add_class("ann", ann.client)
+  (zoe, red, blue) = (new_student(class, "Zoe"), new_tablet(class), new_tablet(class))
+  School { admin: logged_in("admin"), ann, bo, class, zoe, red, blue }
+}
+
+fn School.hand_to(self, teacher_id: Str) -> Reply {
+  @admin.put("{@class.path}/teacher", json.object().put("teacher_id", teacher_id).finish())
+}
+
+// Posts an answer to 3+5 for Zoe.
+fn School.answer(self, tablet: TestTablet, id: Str, given: Int = 8) -> Reply {
+  post(Desk { class: @class, tablet: tablet.client, student_id: @zoe }, id, "3+5", given)
+}
+
+test "a teacher who has left can't reach their old class with a key that they kept" {
+  with_server(() => {
+    school = new_school()
+    (bo, path) = (copy school.bo.client, copy school.class.path)
+    expect school.hand_to(school.bo.id).status() == 200
+    expect school.admin.delete("/teachers/{school.ann.id}").status() == 204
+    expect bo.post("{path}/students", `{"name":"Max"}`).status() == 201
+
+    expect school.red.client.get("/students").status() == 401
+    expect school.answer(school.red, "a", 7).status() == 401
+    expect bo.get("{path}/progress").int_at("items.1.shaky.size") == 0
   })
 }

@@ -1,9 +1,10 @@
 import json
 import server/scenarios { Reply, TestClient, anonymous, as_user, wait }
+import server/test_db
 import ./answers { Desk, post }
 import ./main { expect_one_winner, race_to_write, with_server }
 import ./students { TestClass, add_class, new_class, new_student }
-import ./teachers { logged_in, new_teacher }
+import ./teachers { joined, logged_in, new_teacher }
 
 with scenarios
 
@@ -133,5 +134,135 @@ test "a teacher who has left can't reach their old class with a key that they ke
     expect school.red.client.get("/students").status() == 401
     expect school.answer(school.red, "a", 7).status() == 401
     expect bo.get("{path}/progress").int_at("items.1.shaky.size") == 0
+  })
+}
+
+type Step = add | add_as_admin | revoke | hand_over | hand_to_nobody | reset | remove
+type Person = Int where 0 <= it <= 2
+type Room = Int where 0 <= it <= 1
+
+const the_admin = 2
+
+data Added { tablet: TestTablet, room: Room, adder: Person, is_ended: Bool = false }
+
+// What the rules say of a school with two classes, beside the clients that call the server.
+data Model {
+  people: List<teachers.Teacher>,
+  desks: List<Desk>,
+  teacher_of: List<Person>,
+  keys: List<Added> = [],
+}
+
+fn name_of(person: Person) -> Str { ["ann", "bo", "admin"][person] }
+
+fn new_model() -> Model {
+  admin = logged_in("admin")
+  people: List<teachers.Teacher> = [
+    new_teacher("ann"),
+    new_teacher("bo"),
+    teachers.Teacher { id: admin.get("/teachers").text_at("items.0.id"), client: admin },
+  ]
+  var model = Model { people, desks: [], teacher_of: [0, 0] }
+  for room in 0..=1 {
+    class = add_class("ann", people[0].client)
+    model.desks.push(Desk { class, tablet: anonymous(), student_id: new_student(class, "Zoe") })
+    model.add(room, 0)
+  }
+
+  model
+}
+
+fn Model.add(edit self, room: Room, adder: Person) {
+  path = copy @desks[room].class.path
+  tablet =
+    new_tablet(TestClass { teacher_name: name_of(adder), teacher: @people[adder].client, path })
+  desk = Desk { ..copy @desks[room], tablet: tablet.client }
+  expect post(desk, tablet.id, "3+5", 8).status() == 200
+  @keys.push(Added { tablet, room, adder })
+}
+
+// Returns how many of them were working.
+fn Model.end_keys(edit self, should_end: fn(Added) -> Bool) -> Int {
+  count = @keys.count(key => not key.is_ended and should_end(key))
+  for edit key in @keys {
+    if should_end(key) { key.is_ended = true }
+  }
+
+  count
+}
+
+fn Model.take_step(edit self, step: Step, room: Room, person: Person) {
+  (admin, path) = (copy @people[the_admin].client, copy @desks[room].class.path)
+  (id, outgoing) = (copy @people[person].id, @teacher_of[room])
+  match step {
+    :add => @add(room, outgoing)
+    :add_as_admin => @add(room, the_admin)
+    :revoke => {
+      lost = copy (@keys.last_where(key => key.room == room and not key.is_ended) else return)
+      expect admin.delete("{path}/tablets/{lost.tablet.id}").status() == 204
+      _ = @end_keys(key => key.tablet.id == lost.tablet.id)
+    }
+    :hand_over => {
+      handed = admin.put("{path}/teacher", json.object().put("teacher_id", id).finish())
+      expect handed.status() == 200
+      @teacher_of[room] = person
+      if person == outgoing or outgoing == the_admin { return }
+      _ = @end_keys(key => key.room == room and key.adder == outgoing)
+    }
+    :hand_to_nobody => expect admin.put("{path}/teacher", `{"teacher_id":"nobody"}`).status() == 409
+    :reset => {
+      reset = admin.post("/teachers/{id}/reset", "")
+      if person == the_admin {
+        expect reset.status() == 403
+        return
+      }
+
+      @people[person].client = joined(name_of(person), reset)
+    }
+    :remove => if person != the_admin {
+      has_class = @teacher_of.has(person)
+      expect admin.delete("/teachers/{id}").status() == if has_class { 409 } else { 204 }
+      if not has_class { @people[person] = new_teacher(name_of(person)) }
+    }
+  }
+}
+
+fn Model.expect_keys(self) {
+  for key in @keys {
+    status = key.tablet.client.get("/students").status()
+
+    // The harm, said without the rules for which keys end.
+    if status == 200 {
+      expect key.adder == @teacher_of[key.room] or key.adder == the_admin
+    }
+
+    expect status == if key.is_ended { 401 } else { 200 }
+  }
+
+  for room, desk in @desks {
+    listed = @people[the_admin].client.get("{desk.class.path}/tablets")
+    working = @keys.filter(key => key.room == room and not key.is_ended)
+    expect listed.int_at("items.size") == working.size
+    expect working.all(key => listed.contains(key.tablet.id))
+  }
+}
+
+fn saved_progress() -> List<List<Text?>> {
+  test_db.rows("select * from answer order by student_id, id")
+    + test_db.rows("select * from card order by student_id, fact")
+}
+
+test "just the keys that should work do, whatever happens to the classes and their teachers" (
+  steps: [(Step, Room, Person); 10],
+) {
+  set_time_limit(10m)
+  with_server(() => {
+    var model = new_model()
+    for (step, room, person) in steps {
+      before = saved_progress()
+      model.take_step(step, room, person)
+      model.expect_keys()
+      if step is not :add | :add_as_admin { expect saved_progress() == before }
+    }
   })
 }

@@ -18,10 +18,15 @@ fn try_join(code: Str, password: Str) -> Reply {
 
 pub data Teacher { id: Text, client: TestClient }
 
+// Uses the code from an invitation or a reset.
+pub fn joined(name: Str, invited: Reply) -> TestClient {
+  expect try_join(invited.text_at("code"), "{name}'s password").status() == 204
+  logged_in(name)
+}
+
 pub fn new_teacher(name: Str) -> Teacher {
   invited = logged_in("admin").post("/teachers", json.object().put("name", name).finish())
-  expect try_join(invited.text_at("code"), "{name}'s password").status() == 204
-  Teacher { id: invited.text_at("id"), client: logged_in(name) }
+  Teacher { id: invited.text_at("id"), client: joined(name, invited) }
 }
 
 test "the admin logs in with the password from the settings" {

@@ -1,7 +1,7 @@
 # Notes
 
 ## Open questions
-- **Should handing a class over, or resetting or removing a teacher, end the tablets' keys?** This assumes not, so that the tablets keep working. But a former teacher who kept a key, or a thief who made one with a stolen password, can still list the students, see their drills and post their answers, until it's revoked. Ending the keys would mean setting every tablet up again.
+None.
 
 ## Rules that must always hold
 1. A family's facts come from its three numbers, and each fact belongs to exactly one family.
@@ -11,6 +11,8 @@
 5. A tablet can post answers only for students in its own classroom.
 6. An answer counts once, however often a tablet sends it.
 7. A teacher never sees or changes another teacher's class.
+8. A tablet's key works only while whoever added it is that class's teacher or the admin, and an ended key never works again.
+9. A hand-over ends only that class's keys that the outgoing teacher added, and never the admin's. It changes no student's progress.
 
 ## Other rules
 - Each class has its own time limit, 3 seconds unless its teacher changes it. An answer is judged by the limit of the moment, so a new limit neither gives nor takes away mastery.
@@ -30,7 +32,9 @@
 - If SCHOOL_TIME_ZONE or the clock is set back, a quick answer that's dated before a miss leaves the family shaky.
 - Classes and students are numbered in order across the school, so an id shows how many were added before it.
 - Another class's students get 404, as does another teacher's class. A tablet on a teacher's route gets 401, and so does a teacher on a tablet's.
-- A tablet's key works until it's revoked or its class is deleted, whatever happens to the teacher who made it.
+- To end a key is to revoke it. It gets 401 on every route, even for a retry, and leaves the class's list of tablets. Answers that it had posted stay. Deleting a class ends all of its keys.
+- Handing a class to the teacher who already has it ends no keys, and nor does a hand-over that fails.
+- In data from before hand-overs ended keys, the first start ends each key whose adder is neither the class's teacher nor the admin. An older build then won't start on that database.
 - Deleting a class or a student deletes their answers for good. A student can't move between classes, but a class can be renamed and handed over.
 - A teacher who still has a class can't be removed. An invitation's code lasts a week.
 - No two teachers have the same name, ignoring case. Adding a second gets 409, even if the first hasn't joined or has been reset. So a code that's lost or has expired is replaced by a reset.

@@ -3,6 +3,7 @@
 
 import error
 import sql
+import client/new_token { NewToken }
 import server/api_keys_sql
 import server/auth
 import server/db { Tx }
@@ -36,8 +37,6 @@ pub fn classes_of(teacher: SignedIn<Text>) -> sql.Writable<Classes, sql.Everyone
   if teacher.role >= admin_role { return Classes.rows() }
   Classes.rows().restrict_to("teacher_id = {teacher.id}")
 }
-
-pub fn all_classes(_: Staff<Text>) -> sql.Writable<Classes, sql.Everyone> { Classes.rows() }
 
 // A class that the caller has been let into.
 pub check Classroom { pub readonly id: Int }
@@ -74,6 +73,11 @@ pub fn Teacher.lock_class(self, edit tx: Tx) -> Managing {
   Managing { classroom: Classroom { id } }
 }
 
+pub fn lock_any_class(_: Staff<Text>, edit tx: Tx, class_id: Int) -> Managing {
+  id = error.found(tx.one<Int>("select id from {Classes.rows()} where id = {class_id} for update"))
+  Managing { classroom: Classroom { id } }
+}
+
 pub fn Managing.class(self) -> sql.Writable<Classes, sql.Everyone> { @classroom.writable_class() }
 
 // To api_keys_sql a class is one device, which has a key for each tablet.
@@ -83,12 +87,44 @@ pub fn Teacher.keys(self) -> List<api_keys_sql.Key> {
   api_keys_sql.list_device_keys(@classroom.device_id())
 }
 
-pub fn Managing.key_rights(self) -> api_keys_sql.Rights {
-  api_keys_sql.device_key_rights(@classroom.device_id())
+// The keys that a class's teacher added, unless that's the admin. A row goes when its key does.
+type TeacherKeys {}
+TeacherKeys is tables.Shared { name = "teacher_key" }
+
+fn Managing.teacher_keys(self) -> sql.Writable<TeacherKeys, sql.Everyone> {
+  TeacherKeys.rows().restrict_to("class_id = {@classroom.id}")
+}
+
+pub fn Managing.add_key(
+  self,
+  edit tx: Tx,
+  by: SignedIn<Text>,
+  name: Str,
+  token: NewToken,
+  max_keys: Int,
+) -> api_keys_sql.Key {
+  options = api_keys_sql.Options { sessions: database.accounts.sessions() }
+  rights = api_keys_sql.device_key_rights(@classroom.device_id())
+  key = api_keys_sql.add(edit tx, by, name, token, options, rights, max_keys)
+  if by.role < admin_role {
+    tx.must_change("""
+      insert into {@teacher_keys()} (key_id, class_id, teacher_id)
+      values ({key.id}, {@classroom.id}, {by.id})
+      """)
+  }
+
+  key
 }
 
 pub fn Managing.revoke_key(self, edit tx: Tx, id: Str) {
   api_keys_sql.revoke_device_keys(edit tx, @classroom.device_id(), id)
+}
+
+// Returns how many there were. It waits for any answers that they're saving.
+pub fn Managing.revoke_teacher_keys(self, edit tx: Tx) -> Int {
+  ids = tx.all<Text>("select key_id from {@teacher_keys()}")
+  for id in ids { @revoke_key(edit tx, id) }
+  ids.size
 }
 
 pub fn Managing.revoke_all_keys(self, edit tx: Tx) {

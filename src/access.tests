@@ -5,15 +5,18 @@ import server/test_db
 import server/two_worlds
 import ./answers { Desk, desk_in, new_desk, post }
 import ./main { race_to_write, with_server }
-import ./students { TestClass, add_class }
-import ./tablets { new_tablet }
+import ./students { TestClass, add_class, new_class }
+import ./tablets { new_tablet, taught_by }
 import ./teachers { logged_in, new_teacher }
 
 with scenarios
 
 fn set_up_class(name: Str) -> Customer {
   desk = new_desk(name)
-  (teacher, path, lost) = (copy desk.class.teacher, copy desk.class.path, new_tablet(desk.class))
+  (teacher, path) = (copy desk.class.teacher, copy desk.class.path)
+
+  // The admin adds it, or the test's own hand-over would end it before it's revoked.
+  lost = new_tablet(taught_by(desk.class, "admin"))
   _ = post(desk, "{name}'s answer", "3+5", 7)
   Customer {
     people: [copy teacher, desk.tablet],
@@ -89,11 +92,11 @@ fn hand_over(class: TestClass, teacher_id: Str) {
   expect logged_in("admin").put("{class.path}/teacher", body).status() == 200
 }
 
-test "a tablet stays with a class that's handed over, and gains neither teacher's other class" {
+test "the admin's tablet stays with a class that's handed over, and gains no other class" {
   with_server(() => {
     (ann, bo) = (new_teacher("ann"), new_teacher("bo"))
-    (moved, kept) = (desk_in(add_class("ann", ann.client)), desk_in(add_class("ann", ann.client)))
-    bos = desk_in(add_class("bo", bo.client))
+    moved = desk_in(taught_by(add_class("ann", ann.client), "admin"))
+    (kept, bos) = (desk_in(add_class("ann", ann.client)), desk_in(add_class("bo", bo.client)))
     hand_over(moved.class, bo.id)
     for other in [kept, bos] {
       expect_kept_to_its_class(moved, other)
@@ -104,8 +107,9 @@ test "a tablet stays with a class that's handed over, and gains neither teacher'
 
 test "a class that's handed over is closed to its old teacher, and open to its new one" {
   with_server(() => {
-    (desk, bo) = (new_desk("ann"), new_teacher("bo"))
-    (ann, path) = (copy desk.class.teacher, copy desk.class.path)
+    (class, bo) = (new_class("ann"), new_teacher("bo"))
+    desk = desk_in(taught_by(class, "admin"))  // So its tablet outlasts the hand-over.
+    (ann, path) = (copy class.teacher, copy class.path)
     tablet = "{path}/tablets/{ann.get("{path}/tablets").text_at("items.0.id")}"
     student = "{path}/students/{desk.student_id}"
     hand_over(desk.class, bo.id)
@@ -175,7 +179,7 @@ test "an old teacher's change can't be saved after their class has been handed o
   })
 }
 
-test "a key still works once the teacher who made it has been reset or removed" {
+test "a key outlasts an ordinary reset of the teacher who added it, but not their leaving" {
   with_server(() => {
     (admin, ann, bo) = (logged_in("admin"), new_teacher("ann"), new_teacher("bo"))
     desk = desk_in(add_class("ann", ann.client))
@@ -183,7 +187,7 @@ test "a key still works once the teacher who made it has been reset or removed" 
     expect post(desk, "a", "3+5", 8).status() == 200
     hand_over(desk.class, bo.id)
     expect admin.delete("/teachers/{ann.id}").status() == 204
-    expect post(desk, "b", "3+5", 8).status() == 200
+    expect post(desk, "b", "3+5", 8).status() == 401
   })
 }
 

@@ -1,5 +1,6 @@
 // Teachers manage their classes.
 import error
+import format { Flat }
 import json { Json }
 import sql { Row }
 import server/db { Page, Tx }
@@ -65,11 +66,15 @@ fn delete_class(teacher: Teacher, edit tx: Tx) {
 }
 
 data NewTeacher is Json { teacher_id: Text }
+data HandedOver is Json { class: Flat<Class>, ended_tablets: Int }
 
-// The foreign key refuses a teacher who doesn't exist.
-fn hand_over(admin: Staff<Text>, edit tx: Tx, class_id: Int, new: NewTeacher) -> Class {
-  error.found(tx.execute_one<Class>("""
-    update {access.all_classes(admin)} set teacher_id = {new.teacher_id} where id = {class_id}
-    returning *
+// The foreign key refuses a teacher who doesn't exist, and then no key ends.
+fn hand_over(admin: Staff<Text>, edit tx: Tx, class_id: Int, new: NewTeacher) -> HandedOver {
+  managing = access.lock_any_class(admin, edit tx, class_id)
+  outgoing = row.required(tx.one<Text>("select teacher_id from {managing.class()}"))
+  ended_tablets = if outgoing == new.teacher_id { 0 } else { managing.revoke_teacher_keys(edit tx) }
+  class = row.required(tx.execute_one<Class>("""
+    update {managing.class()} set teacher_id = {new.teacher_id} returning *
     """))
+  HandedOver { class: Flat(class), ended_tablets }
 }

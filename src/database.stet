@@ -1,6 +1,7 @@
 // The tables, and how accounts are kept.
 import server/api_keys_sql
 import server/db
+import server/db_rules
 import server/idempotency_sql
 import server/jobs_sql
 import server/members_sql
@@ -69,5 +70,42 @@ pub Migrations is db.Schema {
           primary key (student_id, fact))
         """,
     ),
+    // A row for each key that wasn't added by the admin. Its foreign key refuses to hand a class
+    // over while the teacher still has a key to it.
+    db.step(
+      "create_teacher_key",
+      """
+        alter table class add unique (id, teacher_id);
+        create table teacher_key (
+          key_id text primary key references st_key on delete cascade,
+          class_id bigint not null,
+          teacher_id text not null,
+          foreign key (class_id, teacher_id) references class (id, teacher_id));
+        create index teacher_key_by_class on teacher_key (class_id)
+        """,
+    ),
+    // A teacher's key that had no row would never be ended.
+    db_rules.on_insert(
+      "key_is_teachers_or_admins",
+      "st_key",
+      """
+        exists (select 1 from teacher_key where key_id = new.id and teacher_id = new.maker)
+          or exists (select 1 from st_member where id = new.maker and role >= 1)
+        """,
+    ),
+    // Older keys get their rows, or else end. An older build can't keep those rows, so it mustn't
+    // start.
+    db.step(
+      "end_former_teachers_keys",
+      """
+        insert into teacher_key (key_id, class_id, teacher_id)
+        select st_key.id, class.id, class.teacher_id
+        from st_key join class on holder = 'tenant:device:' || class.id and maker = teacher_id
+        where maker not in (select id from st_member where role >= 1);
+        delete from st_key
+        where not exists (select 1 from teacher_key where key_id = st_key.id)
+          and maker not in (select id from st_member where role >= 1)
+        """,
+    ).block_rollback(),
   ]
 }

@@ -5,13 +5,20 @@ import server/db { Schema }
 import server/scenarios { Reply, wait }
 import server/test_db
 
+const test_settings: [Str] = [
+  "SCHOOL_TIME_ZONE=America/New_York",
+  "ADMIN_NAME=admin",
+  "ADMIN_PASSWORD=admin's password",
+]
+
 pub fn with_server(scene: fn()) {
-  settings: [Str] = [
-    "SCHOOL_TIME_ZONE=America/New_York",
-    "ADMIN_NAME=admin",
-    "ADMIN_PASSWORD=admin's password",
-  ]
-  test_db.run(main, database.Migrations.steps, settings: settings, scene)
+  test_db.run(main, database.Migrations.steps, settings: test_settings, scene)
+}
+
+// The server starts on rows that were saved by a build which had only the first migrations.
+pub fn with_old_rows(migration_count: Size, inserts: [Sql], scene: fn()) {
+  steps = database.Migrations.steps[..migration_count]
+  test_db.run(main, steps, settings: test_settings, inserts: inserts, scene)
 }
 
 // Sends a statement to the scene's database, behind the server's back.

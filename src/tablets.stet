@@ -47,18 +47,9 @@ fn confirm_teacher(teacher: Teacher, take _key: CallKey, request: Request, new: 
 }
 
 fn add_tablet(teacher: Teacher, edit tx: Tx, name: Name) -> Response {
-  rights = teacher.lock_class(edit tx).key_rights()
+  managing = teacher.lock_class(edit tx)
   token = auth.new_prefixed_token("tablet_")
-  options = api_keys_sql.Options { sessions: accounts.sessions() }
-  key = api_keys_sql.add(
-    edit tx,
-    teacher.signed_in,
-    name,
-    token,
-    options,
-    rights,
-    max_tablets_per_class,
-  )
+  key = managing.add_key(edit tx, teacher.signed_in, name, token, max_tablets_per_class)
   http.json(201, json.encode(listed(key))).with_token("key", token)
 }
 

@@ -1,8 +1,10 @@
+import error
 import json
+import sql
 import server/scenarios { Reply, TestClient, anonymous, as_user, wait }
 import server/test_db
 import ./answers { Desk, post }
-import ./main { expect_one_winner, race_to_write, with_server }
+import ./main { expect_one_winner, race_to_write, run_sql, with_old_rows, with_server }
 import ./students { TestClass, add_class, new_class, new_student }
 import ./teachers { joined, logged_in, new_teacher }
 
@@ -123,6 +125,20 @@ fn School.answer(self, tablet: TestTablet, id: Str, given: Int = 8) -> Reply {
   post(Desk { class: @class, tablet: tablet.client, student_id: @zoe }, id, "3+5", given)
 }
 
+// The class, for someone else to call.
+pub fn taught_by(class: TestClass, name: Str) -> TestClass {
+  TestClass { teacher_name: name, teacher: logged_in(name), path: class.path }
+}
+
+fn statuses(tablets: [TestTablet]) -> List<Int> {
+  tablets.map(tablet => Int(tablet.client.get("/students").status()))
+}
+
+fn School.tablet_ids(self) -> List<Text> {
+  listed = @admin.get("{@class.path}/tablets")
+  List.filled_by(listed.int_at("items.size"), i => listed.text_at("items.{i}.id"))
+}
+
 test "a teacher who has left can't reach their old class with a key that they kept" {
   with_server(() => {
     school = new_school()
@@ -134,6 +150,136 @@ test "a teacher who has left can't reach their old class with a key that they ke
     expect school.red.client.get("/students").status() == 401
     expect school.answer(school.red, "a", 7).status() == 401
     expect bo.get("{path}/progress").int_at("items.1.shaky.size") == 0
+  })
+}
+
+test "a hand-over ends the outgoing teacher's keys on every route, and keeps their answers" {
+  with_server(() => {
+    school = new_school()
+    progress = "{school.class.path}/students/{school.zoe}/progress"
+    expect school.answer(school.red, "a").status() == 200
+    before = school.ann.client.get(progress).body
+
+    handed = school.hand_to(school.bo.id)
+    expect handed.status() == 200
+    expect handed.body
+      == json.object()
+        .put("id", 1)
+        .put("teacher_id", school.bo.id)
+        .put("name", "ann's class")
+        .put("time_limit_ms", 3000)
+        .put("ended_tablets", 2)
+        .finish()
+
+    for tablet in [copy school.red, copy school.blue] {
+      expect tablet.client.get("/students").status() == 401
+      expect tablet.client.get("/students/{school.zoe}/next").status() == 401
+      expect school.answer(tablet, "a").status() == 401
+      expect school.answer(tablet, "b").status() == 401
+    }
+
+    expect school.bo.client.get("{school.class.path}/tablets").int_at("items.size") == 0
+    expect school.bo.client.get(progress).body == before
+    expect school.answer(new_tablet(taught_by(school.class, "bo")), "b").status() == 200
+  })
+}
+
+test "a hand-over leaves the admin's keys, and other classes'" {
+  with_server(() => {
+    school = new_school()
+    green = new_tablet(taught_by(school.class, "admin"))
+    gold = new_tablet(add_class("ann", school.ann.client))
+    expect school.hand_to(school.bo.id).int_at("ended_tablets") == 2
+    expect statuses([green, gold]) == [200, 200]
+    expect school.tablet_ids() == [green.id]
+  })
+}
+
+test "the admin's keys outlast a hand-over of the admin's own class" {
+  with_server(() => {
+    (class, bo) = (add_class("admin", logged_in("admin")), new_teacher("bo"))
+    green = new_tablet(class)
+    handed =
+      class.teacher.put("{class.path}/teacher", json.object().put("teacher_id", bo.id).finish())
+    expect handed.int_at("ended_tablets") == 0 and statuses([green]) == [200]
+  })
+}
+
+test "a hand-over to the same teacher ends nothing, and nor does one that fails" {
+  with_server(() => {
+    school = new_school()
+    same = school.hand_to(school.ann.id)
+    expect same.status() == 200 and same.int_at("ended_tablets") == 0
+    expect school.hand_to("nobody").status() == 409
+    expect school.admin.put("/classes/99/teacher", `{"teacher_id":"nobody"}`).status() == 404
+    expect statuses([school.red, school.blue]) == [200, 200]
+    expect school.hand_to(school.bo.id).int_at("ended_tablets") == 2
+  })
+}
+
+test "handing a class back doesn't bring its keys back" {
+  with_server(() => {
+    school = new_school()
+    _ = school.hand_to(school.bo.id)
+    pink = new_tablet(taught_by(school.class, "bo"))
+    expect school.hand_to(school.ann.id).int_at("ended_tablets") == 1
+    expect statuses([school.red, school.blue, pink]) == [401, 401, 401]
+  })
+}
+
+test "Postgres refuses a hand-over that leaves a teacher's key, and a key that it can't tie to one" {
+  with_server(() => {
+    school = new_school()
+    expect run_sql(
+      "update class set teacher_id = (select id from st_member where name = 'bo')"
+    ) fails error.Error { status: 409, .. }
+    expect run_sql("""
+      insert into st_key (id, sum, holder, maker, kind, scopes, name, made)
+      select 'stray', 'stray', holder, maker, kind, scopes, name, made from st_key limit 1
+      """) fails error.Error { status: 500, .. }
+    expect school.ann.client.get("{school.class.path}/tablets").int_at("items.size") == 2
+  })
+}
+
+// Bo has Ann's old class 2B, and Cy has been removed. Ann still has 3C, and an earlier admin has
+// 4D. Each key is "tablet_" and then its name.
+const old_school: [Sql] = [
+  """
+    insert into st_member (id, name, login_name, role, stamp)
+    values ('head', 'head', 'head', 1, 'x'), ('ann', 'ann', 'ann', 0, 'x'),
+      ('bo', 'bo', 'bo', 0, 'x')
+    """,
+  "insert into class (teacher_id, name) values ('bo', '2B'), ('ann', '3C'), ('head', '4D')",
+  """
+    insert into st_key (id, sum, holder, maker, kind, scopes, name, made)
+    select '181455f4210082d' || row_number() over (), sha256(('tablet_' || name)::bytea),
+      'tenant:device:' || class_id, maker, 'device', '', name, now()
+    from (values
+      ('red', 1, 'ann'), ('blue', 1, 'ann'), ('gray', 1, 'cy'), ('green', 1, 'head'),
+      ('pink', 1, 'bo'), ('gold', 2, 'ann'), ('teal', 3, 'head')) old (name, class_id, maker)
+    """,
+]
+
+fn old_statuses(names: [Str]) -> List<Int> {
+  names.map(name => {
+    Int(
+      as_user(name).with_header("authorization", "Bearer tablet_{name}").get("/students").status()
+    )
+  })
+}
+
+test "in older data, a key ends unless it was added by its class's teacher or the admin" {
+  with_old_rows(11, old_school, () => {
+    admin = logged_in("admin")
+    expect old_statuses(["red", "blue", "gray"]) == [401, 401, 401]
+    expect old_statuses(["green", "pink", "gold", "teal"]) == [200, 200, 200, 200]
+    listed = admin.get("/classes/1/tablets")
+    expect listed.int_at("items.size") == 2 and listed.contains("green") and listed.contains("pink")
+
+    // Those that are left end as newer keys do.
+    expect admin.put("/classes/1/teacher", `{"teacher_id":"ann"}`).int_at("ended_tablets") == 1
+    expect admin.put("/classes/3/teacher", `{"teacher_id":"ann"}`).int_at("ended_tablets") == 0
+    expect old_statuses(["red", "pink", "green", "gold", "teal"]) == [401, 401, 200, 200, 200]
   })
 }
 
@@ -204,10 +350,10 @@ fn Model.take_step(edit self, step: Step, room: Room, person: Person) {
     }
     :hand_over => {
       handed = admin.put("{path}/teacher", json.object().put("teacher_id", id).finish())
-      expect handed.status() == 200
+      ends_keys = person != outgoing and outgoing != the_admin
+      ended = @end_keys(key => ends_keys and key.room == room and key.adder == outgoing)
+      expect handed.status() == 200 and handed.int_at("ended_tablets") == ended
       @teacher_of[room] = person
-      if person == outgoing or outgoing == the_admin { return }
-      _ = @end_keys(key => key.room == room and key.adder == outgoing)
     }
     :hand_to_nobody => expect admin.put("{path}/teacher", `{"teacher_id":"nobody"}`).status() == 409
     :reset => {

@@ -33,6 +33,7 @@ None.
 - Classes and students are numbered in order across the school, so an id shows how many were added before it.
 - Another class's students get 404, as does another teacher's class. A tablet on a teacher's route gets 401, and so does a teacher on a tablet's.
 - To end a key is to revoke it. It gets 401 on every route, even for a retry, and leaves the class's list of tablets. Answers that it had posted stay. Deleting a class ends all of its keys.
+- Once the admin has the reply, no answer is saved through a key that the call ended. One that was on its way gets 401, or if it had been arriving for over 3 seconds, 503 and then 401 for its retry. A tablet that the teacher was adding is refused, or ended with the rest.
 - Handing a class to the teacher who already has it ends no keys, and nor does a hand-over that fails.
 - In data from before hand-overs ended keys, the first start ends each key whose adder is neither the class's teacher nor the admin. An older build then won't start on that database.
 - Deleting a class or a student deletes their answers for good. A student can't move between classes, but a class can be renamed and handed over.

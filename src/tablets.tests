@@ -1,7 +1,7 @@
 import error
 import json
 import sql
-import server/scenarios { Reply, TestClient, anonymous, as_user, wait }
+import server/scenarios { Reply, TestClient, anonymous, as_user, becomes_true, wait }
 import server/test_db
 import ./answers { Desk, post }
 import ./main { expect_one_winner, race_to_write, run_sql, with_old_rows, with_server }
@@ -238,6 +238,69 @@ test "Postgres refuses a hand-over that leaves a teacher's key, and a key that i
       select 'stray', 'stray', holder, maker, kind, scopes, name, made from st_key limit 1
       """) fails error.Error { status: 500, .. }
     expect school.ann.client.get("{school.class.path}/tablets").int_at("items.size") == 2
+  })
+}
+
+fn School.try_adding_tablet(self) -> Reply {
+  @ann.client.post("{@class.path}/tablets", `{"name":"Pink","password":"ann's password"}`)
+}
+
+// `end_keys` is the admin's call that ends Ann's keys. Red's first answer is held up as it's saved,
+// and its second is let in before that call and arrives after it.
+fn School.expect_no_late_answer(self, end_keys: concurrent fn() -> Reply) {
+  // After 3 s the library checks the key again itself, and asks for a retry.
+  (delay, refusal) = each((2500ms, 401), (10s, 503))
+  slow = TestTablet { id: @red.id, client: @red.client.with_slow_body(delay) }
+  replies = race_to_write("answer", i => {
+    if i == 0 { return @answer(@red, "held up", 7) }
+    if i == 1 { return @answer(slow, "on its way", 7) }
+    wait(300ms)
+    ended = end_keys()
+    expect test_db.rows("select id from answer") == [["held up"]]
+    ended
+  })
+
+  expect replies[0].status() == 200 and replies[1].status() == refusal
+  expect @answer(@red, "on its way", 7).status() == 401
+  expect replies[2].int_at("ended_tablets") == 2
+  expect test_db.rows("select id from answer") == [["held up"]]
+}
+
+// Ann adds one tablet just before the admin's call and one just after, while both are held up.
+fn School.expect_no_late_tablet(self, refusal: Int, end_keys: concurrent fn() -> Reply) {
+  replies = race_to_write("st_key", i => {
+    wait(300ms * i)
+    if i == 1 { end_keys() } else { @try_adding_tablet() }
+  })
+
+  expect replies[1].int_at("ended_tablets") == 3 and replies[2].status() == refusal
+  expect as_user("Pink").with_login(replies[0], token_at: "key").get("/students").status() == 401
+  expect @tablet_ids().is_empty()
+}
+
+test "no answer is saved through a key once the hand-over that ended it has been answered" {
+  with_server(() => {
+    school = new_school()
+    school.expect_no_late_answer(() => school.hand_to(school.bo.id))
+  })
+}
+
+test "a tablet that's added during a hand-over is refused, or ended with the rest" {
+  with_server(() => {
+    school = new_school()
+    school.expect_no_late_tablet(404, () => school.hand_to(school.bo.id))
+  })
+}
+
+test "a class and its keys are handed over together, whatever fails" {
+  set_time_limit(5m)
+  with_server(() => {
+    school = new_school()
+    handed = simulate(() => school.hand_to(school.bo.id))
+    expect becomes_true(2m, () => school.bo.client.get("/classes").end is :status(200))
+    is_bos = school.bo.client.get("/classes").int_at("items.size") == 1
+    if handed.end is :status(200) { expect is_bos }
+    expect statuses([school.red, school.blue]) == if is_bos { [401, 401] } else { [200, 200] }
   })
 }
 

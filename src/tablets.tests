@@ -304,6 +304,18 @@ test "a class and its keys are handed over together, whatever fails" {
   })
 }
 
+fn School.reset_ann(self, body: Str) -> Reply { @admin.post("/teachers/{@ann.id}/reset", body) }
+
+test "the admin can shut out a thief who added a key with a stolen password" {
+  with_server(() => {
+    school = new_school()
+    thiefs = new_tablet(taught_by(school.class, "ann"))
+    expect school.reset_ann(`{"end_tablets":true}`).status() == 201
+    expect thiefs.client.get("/students").status() == 401
+    expect school.answer(thiefs, "a", 7).status() == 401
+  })
+}
+
 // Bo has Ann's old class 2B, and Cy has been removed. Ann still has 3C, and an earlier admin has
 // 4D. Each key is "tablet_" and then its name.
 const old_school: [Sql] = [

@@ -358,7 +358,16 @@ test "in older data, a key ends unless it was added by its class's teacher or th
   })
 }
 
-type Step = add | add_as_admin | revoke | hand_over | hand_to_nobody | reset | remove
+type Step =
+  | add
+  | add_as_admin
+  | revoke
+  | hand_over
+  | hand_to_nobody
+  | reset
+  | reset_and_end
+  | remove
+
 type Person = Int where 0 <= it <= 2
 type Room = Int where 0 <= it <= 1
 
@@ -431,13 +440,16 @@ fn Model.take_step(edit self, step: Step, room: Room, person: Person) {
       @teacher_of[room] = person
     }
     :hand_to_nobody => expect admin.put("{path}/teacher", `{"teacher_id":"nobody"}`).status() == 409
-    :reset => {
-      reset = admin.post("/teachers/{id}/reset", "")
+    :reset | :reset_and_end => {
+      ends_keys = step is :reset_and_end
+      reset =
+        admin.post("/teachers/{id}/reset", json.object().put("end_tablets", ends_keys).finish())
       if person == the_admin {
         expect reset.status() == 403
         return
       }
 
+      _ = @end_keys(key => ends_keys and key.adder == person)
       @people[person].client = joined(name_of(person), reset)
     }
     :remove => if person != the_admin {

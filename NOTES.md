@@ -12,7 +12,7 @@ None.
 6. An answer counts once, however often a tablet sends it.
 7. A teacher never sees or changes another teacher's class.
 8. A tablet's key works only while whoever added it is that class's teacher or the admin, and an ended key never works again.
-9. A hand-over ends only that class's keys that the outgoing teacher added, and never the admin's. It changes no student's progress.
+9. A hand-over ends only that class's keys that the outgoing teacher added. A reset ends only the keys that the teacher added, and only with `end_tablets`. Neither ends a key that the admin added, or changes a student's progress.
 
 ## Other rules
 - Each class has its own time limit, 3 seconds unless its teacher changes it. An answer is judged by the limit of the moment, so a new limit neither gives nor takes away mastery.
@@ -35,6 +35,7 @@ None.
 - To end a key is to revoke it. It gets 401 on every route, even for a retry, and leaves the class's list of tablets. Answers that it had posted stay. Deleting a class ends all of its keys.
 - Once the admin has the reply, no answer is saved through a key that the call ended. One that was on its way gets 401, or if it had been arriving for over 3 seconds, 503 and then 401 for its retry. A tablet that the teacher was adding is refused, or ended with the rest.
 - Handing a class to the teacher who already has it ends no keys, and nor does a hand-over that fails.
+- A reset with no body, `{}` or an `end_tablets` of false is an ordinary one. Any other value than true or false, including null, gets 400 and resets nothing. So does an unknown field, or a body that isn't a JSON object.
 - In data from before hand-overs ended keys, the first start ends each key whose adder is neither the class's teacher nor the admin. An older build then won't start on that database.
 - Deleting a class or a student deletes their answers for good. A student can't move between classes, but a class can be renamed and handed over.
 - A teacher who still has a class can't be removed. An invitation's code lasts a week.

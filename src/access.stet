@@ -78,6 +78,12 @@ pub fn lock_any_class(_: Staff<Text>, edit tx: Tx, class_id: Int) -> Managing {
   Managing { classroom: Classroom { id } }
 }
 
+pub fn lock_classes_taught_by(_: Staff<Text>, edit tx: Tx, teacher_id: Str) -> List<Managing> {
+  tx.all<Int>(
+    "select id from {Classes.rows()} where teacher_id = {teacher_id} order by id for update"
+  ).map(id => Managing { classroom: Classroom { id } })
+}
+
 pub fn Managing.class(self) -> sql.Writable<Classes, sql.Everyone> { @classroom.writable_class() }
 
 // To api_keys_sql a class is one device, which has a key for each tablet.

@@ -316,6 +316,95 @@ test "the admin can shut out a thief who added a key with a stolen password" {
   })
 }
 
+test "an ordinary reset ends no keys" {
+  body = each("", "\{}", `{"end_tablets":false}`)
+  with_server(() => {
+    school = new_school()
+    reset = school.reset_ann(body)
+    expect reset.status() == 201
+    expect reset.body
+      == json.object()
+        .put("id", school.ann.id)
+        .put("name", "ann")
+        .put("role", 0)
+        .put("disabled", false)
+        .put("invited", true)
+        .put("guest", false)
+        .put("unconfirmed", false)
+        .put("ended_tablets", 0)
+        .put("code", reset.text_at("code"))
+        .finish()
+    expect statuses([school.red, school.blue]) == [200, 200]
+  })
+}
+
+test "a reset can end all of the keys that the teacher added, for good, and no others" {
+  with_server(() => {
+    school = new_school()
+    green = new_tablet(taught_by(school.class, "admin"))
+    gold = new_tablet(add_class("ann", school.ann.client))
+    pink = new_tablet(add_class("bo", school.bo.client))
+    reset = school.reset_ann(`{"end_tablets":true}`)
+    expect reset.status() == 201 and reset.int_at("ended_tablets") == 3
+
+    tablets = [copy school.red, copy school.blue, gold, copy green, pink]
+    expect statuses(tablets) == [401, 401, 401, 200, 200]
+    _ = joined("ann", reset)
+    expect statuses(tablets) == [401, 401, 401, 200, 200]
+    expect school.tablet_ids() == [green.id]
+  })
+}
+
+test "a reset with a bad field is refused, and resets nothing" {
+  with_server(() => {
+    school = new_school()
+    for value in [`"yes"`, `"true"`, "1", "null"] {
+      refused = school.reset_ann("\{\"end_tablets\":{value}}")
+      expect refused.status() == 400 and refused.contains("end_tablets")
+    }
+
+    for body in [`{"end_tablet":true}`, "true", "end_tablets=true"] {
+      expect school.reset_ann(body).status() == 400
+    }
+
+    expect school.ann.client.get("/classes").status() == 200
+    expect statuses([school.red, school.blue]) == [200, 200]
+  })
+}
+
+test "no answer is saved through a key once the reset that ended it has been answered" {
+  with_server(() => {
+    school = new_school()
+    school.expect_no_late_answer(() => school.reset_ann(`{"end_tablets":true}`))
+  })
+}
+
+test "a tablet that's added during a reset is refused, or ended with the rest" {
+  with_server(() => {
+    school = new_school()
+    school.expect_no_late_tablet(401, () => school.reset_ann(`{"end_tablets":true}`))
+  })
+}
+
+test "a key is counted once when a hand-over, a reset and its revoking meet" {
+  first = each(0..3)
+  with_server(() => {
+    school = new_school()
+    replies = race_to_write("st_key", i => {
+      wait(300ms * ((i + 3 - first) % 3))
+      match i {
+        0 => school.hand_to(school.bo.id)
+        1 => school.reset_ann(`{"end_tablets":true}`)
+        else => school.admin.delete("{school.class.path}/tablets/{school.red.id}")
+      }
+    })
+
+    counts = [replies[0].int_at("ended_tablets"), replies[1].int_at("ended_tablets")]
+    expect counts == [[2, 0], [0, 2], [1, 0]][first]
+    expect statuses([school.red, school.blue]) == [401, 401]
+  })
+}
+
 // Bo has Ann's old class 2B, and Cy has been removed. Ann still has 3C, and an earlier admin has
 // 4D. Each key is "tablet_" and then its name.
 const old_school: [Sql] = [
@@ -355,6 +444,8 @@ test "in older data, a key ends unless it was added by its class's teacher or th
     expect admin.put("/classes/1/teacher", `{"teacher_id":"ann"}`).int_at("ended_tablets") == 1
     expect admin.put("/classes/3/teacher", `{"teacher_id":"ann"}`).int_at("ended_tablets") == 0
     expect old_statuses(["red", "pink", "green", "gold", "teal"]) == [401, 401, 200, 200, 200]
+    expect admin.post("/teachers/ann/reset", `{"end_tablets":true}`).int_at("ended_tablets") == 1
+    expect old_statuses(["green", "gold", "teal"]) == [200, 401, 200]
   })
 }
 
@@ -449,7 +540,8 @@ fn Model.take_step(edit self, step: Step, room: Room, person: Person) {
         return
       }
 
-      _ = @end_keys(key => ends_keys and key.adder == person)
+      ended = @end_keys(key => ends_keys and key.adder == person)
+      expect reset.int_at("ended_tablets") == ended
       @people[person].client = joined(name_of(person), reset)
     }
     :remove => if person != the_admin {

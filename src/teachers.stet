@@ -1,6 +1,7 @@
 // Teachers' accounts. The admin invites each teacher with a code, and they choose their password.
 import error
 import json { Json }
+import client/new_token { NewToken }
 import server/account { Password }
 import server/auth
 import server/db { Tx }
@@ -9,6 +10,7 @@ import server/members { Member }
 import server/members_sql
 import server/password_reset
 import server/verbs { Verbs }
+import ./access
 import ./database { accounts }
 
 pub fn add_routes(edit router: http.Router<Text>) {
@@ -18,7 +20,7 @@ pub fn add_routes(edit router: http.Router<Text>) {
 
   // A code is never stored, so a retry can't be sent the same one.
   router.change("POST /teachers", invite, key: :ignored)
-  router.change_after("POST /teachers/:id/reset", find_teacher, invite_again, key: :ignored)
+  router.change_after("POST /teachers/:id/reset", read_reset, invite_again, key: :ignored)
 
   // These hash a password, so they get a longer time limit. The library limits guesses itself.
   router.with(members.slow, group => {
@@ -41,32 +43,65 @@ data NewTeacher is Json { name: Text }
 fn invite(admin: Staff<Text>, edit tx: Tx, new: NewTeacher) -> Response {
   // This refuses a name that's taken, even by a teacher who has no password yet.
   added = members.add_account(edit tx, new.name, members.no_password(), accounts)
-  give_code(admin, edit tx, added.to_member())
+  code = auth.new_token()
+  give_code(admin, edit tx, added.to_member(), code).to_response(201).with_token("code", code)
 }
 
 // The library finds the account by its name, and any earlier code for it stops working.
-fn give_code(admin: Staff<Text>, edit tx: Tx, teacher: Member) -> Response {
-  code = auth.new_token()
-  invited =
-    password_reset.invite_by_hand(edit tx, teacher.name, code, members.as_staff(admin), accounts)
-  invited.to_response(201).with_token("code", code)
+fn give_code(admin: Staff<Text>, edit tx: Tx, teacher: Member, code: NewToken) -> Member {
+  password_reset.invite_by_hand(edit tx, teacher.name, code, members.as_staff(admin), accounts)
 }
 
-fn find_teacher(_: Staff<Text>, take _key: http.CallKey, id: Text) -> Member {
-  error.found(members_sql.get(id))
+data ResetOptions is Json { end_tablets: Bool = false }
+data Reset { teacher: Member, options: ResetOptions }
+
+fn read_reset(
+  _: Staff<Text>,
+  take _key: http.CallKey,
+  id: Text,
+  body: http.Body,
+  sent: http.Later<ResetOptions>,
+) -> Reset {
+  Reset {
+    teacher: error.found(members_sql.get(id)),
+    options: if body.bytes.is_empty() { ResetOptions {} } else { sent.read() },
+  }
 }
 
 // For a lost code, or a forgotten or a stolen password. It stops working at once, and so do the
 // sessions.
-fn invite_again(admin: Staff<Text>, edit tx: Tx, teacher: Member) -> Response {
-  members.set_password(
-    edit tx,
-    teacher.id,
-    members.no_password(),
-    members.as_staff(admin),
-    accounts,
-  )
-  give_code(admin, edit tx, teacher)
+fn invite_again(admin: Staff<Text>, edit tx: Tx, reset: Reset) -> Response {
+  id = reset.teacher.id
+
+  // This waits for the teacher's changes that have begun, and refuses later ones. So it comes
+  // first, or a key that's being added could be missed.
+  members.set_password(edit tx, id, members.no_password(), members.as_staff(admin), accounts)
+
+  var ended_tablets = 0
+  if reset.options.end_tablets {
+    // A teacher has keys only to their own classes, since a hand-over ends the others.
+    for class in access.lock_classes_taught_by(admin, edit tx, id) {
+      ended_tablets += class.revoke_teacher_keys(edit tx)
+    }
+  }
+
+  code = auth.new_token()
+  reset_response(give_code(admin, edit tx, reset.teacher, code), ended_tablets)
+    .with_token("code", code)
+}
+
+// A Member's own JSON is its saved form, so this spells out the fields that `to_response` sends.
+fn reset_response(teacher: Member, ended_tablets: Int) -> Response {
+  body = json.object()
+    .put("id", teacher.id)
+    .put("name", teacher.name)
+    .put("role", teacher.role)
+    .put("disabled", teacher.disabled)
+    .put("invited", teacher.invited)
+    .put("guest", teacher.guest)
+    .put("unconfirmed", teacher.unconfirmed)
+    .put("ended_tablets", ended_tablets)
+  http.json(201, body.finish())
 }
 
 data Join is Json { code: Text, password: Password }

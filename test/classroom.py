@@ -1,5 +1,6 @@
 #!/usr/bin/env python3
-"""Runs the built server: thirty tablets drill at once, and then the largest class is downloaded."""
+"""Runs the built server: thirty tablets drill at once, the largest class is downloaded, and then
+the most keys that one teacher can add are ended."""
 import csv
 import http.client
 import io
@@ -16,6 +17,15 @@ MASTER_EVERYTHING = """
     insert into card (student_id, fact, due, gap, missed_on, quick_days)
     select student.id, fact, '2027-01-07', 8, '2027-01-07', '{2027-01-04,2027-01-05,2027-01-06}'
     from student, (select distinct fact from answer) facts"""
+FILL_WITH_KEYS = """
+    insert into st_key (id, sum, holder, maker, kind, scopes, name, made)
+    select '1814' || lpad(to_hex(class.id * 200 + n), 12, '0'),
+      sha256(('tablet_' || class.id || '_' || n)::bytea), 'tenant:device:' || class.id, teacher_id,
+      'device', '', 'Red', now()
+    from class join st_member on st_member.id = teacher_id, generate_series(1, 200) n
+    where st_member.name = 'ann';
+    insert into teacher_key (key_id, class_id, teacher_id)
+    select id, split_part(holder, ':', 3)::bigint, maker from st_key"""
 SOLUTIONS = {}
 for a in range(11):
     for b in range(11):
@@ -123,6 +133,25 @@ def run_class():
     timed("delete", lambda: send(teacher, "DELETE", path))
 
 
+def end_keys():
+    admin = call(None, "POST", "/login", {"name": "admin", "password": PASSWORD})
+    ann = call(admin["token"], "POST", "/teachers", {"name": "ann"})
+    send(None, "POST", "/join", {"code": ann["code"], "password": PASSWORD})
+    anns = call(None, "POST", "/login", {"name": "ann", "password": PASSWORD})["token"]
+    handed, kept = fill_quota(anns, "/classes", "too_many_classes")[:2]
+
+    # Adding a key hashes a password, so 40,000 are written straight to the database.
+    subprocess.run(["psql", "-q", "-c", FILL_WITH_KEYS, os.environ["DATABASE_URL"]], check=True)
+    assert call(f"tablet_{kept}_1", "GET", "/students")["items"] == []
+
+    hand_over = ("PUT", f"/classes/{handed}/teacher", {"teacher_id": admin["id"]})
+    assert timed("hand-over", lambda: call(admin["token"], *hand_over))["ended_tablets"] == 200
+    reset = ("POST", f"/teachers/{ann['id']}/reset", {"end_tablets": True})
+    assert timed("reset", lambda: call(admin["token"], *reset))["ended_tablets"] == 39_800
+    for class_id in (handed, kept):
+        assert call(admin["token"], "GET", f"/classes/{class_id}/tablets")["items"] == []
+
+
 def main():
     program, settings = [os.environ["PROGRAM"]], {**os.environ, **SETTINGS}
     on_mars = {**settings, "SCHOOL_TIME_ZONE": "Mars"}
@@ -134,6 +163,7 @@ def main():
         try:
             wait_until_up(server)
             run_class()
+            end_keys()
         finally:
             server.terminate()
             server.wait()

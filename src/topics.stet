@@ -1,0 +1,60 @@
+// The topics that a teacher can choose, and the families that they stand for.
+import ./facts { Fact, Family, Number }
+
+pub type Topic = family_of(Fact) | doubles | make(Number) | up_to(Number)
+
+// In teaching order.
+pub type Topics = List<Topic> where 1 <= it.size <= 100, "must have 1 to 100 topics"
+
+pub fn Topic.has(self, family: Family) -> Bool {
+  claim result == match self {
+    :family_of(fact) => family.facts().has(fact)
+    :doubles => family.small == family.large
+    :make(whole) => family.small + family.large == whole
+    :up_to(whole) => family.small + family.large <= whole
+  }
+
+  match self {
+    :family_of(fact) => fact.family() == family
+    :doubles => family.small == family.large
+    :make(whole) => family.whole() == whole
+    :up_to(whole) => family.whole() <= whole
+  }
+}
+
+// The sort is stable, so each topic's families stay in the usual order.
+pub fn families_of(chosen: [Topic]) -> List<Family> {
+  claim every family: Family { result.has(family) == chosen.any(topic => topic.has(family)) }
+  claim result.all_distinct(family => family)
+
+  facts.families.filter(family => chosen.any(topic => topic.has(family))).sorted_by(family => {
+    chosen.find_where(topic => topic.has(family)) else panic("a topic has it")
+  })
+}
+
+pub Topic is Shown {
+  fn text(self) -> Text {
+    match self {
+      :family_of(fact) => "{fact}"
+      :doubles => "doubles"
+      :make(whole) => "make {whole}"
+      :up_to(whole) => "within {whole}"
+    }
+  }
+}
+
+pub Topic is FromText {
+  misfit = "must be a fact such as 8-3, doubles, make N or within N, where N is 0 to 20"
+
+  fn read(text: Str) -> Topic? {
+    topic: Topic = match text.cut(' ') {
+      ("doubles", none) => :doubles
+      ("make", some(whole)) => :make(try Number.of(try whole.to_int()))
+      ("within", some(whole)) => :up_to(try Number.of(try whole.to_int()))
+      else => :family_of(try Fact.read(text))
+    }
+
+    // A topic has one spelling, so it's shown as it was sent.
+    if "{topic}" == text { topic } else { none }
+  }
+}

@@ -107,5 +107,13 @@ pub Migrations is db.Schema {
           and maker not in (select id from st_member where role >= 1)
         """,
     ).block_rollback(),
+    db.step(
+      "add_class_plan",
+      """
+        alter table class
+          add column topics text[],
+          add column families_per_day bigint check (families_per_day between 1 and 66)
+        """,
+    ),
   ]
 }

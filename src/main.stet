@@ -19,6 +19,7 @@ import ./cards
 import ./classes
 import ./database
 import ./mastery_rule
+import ./planning
 import ./questions
 import ./reports
 import ./shaky_rule
@@ -54,6 +55,7 @@ fn add_routes(edit router: http.Router<Text>) {
   classes.add_routes(edit router)
   students.add_routes(edit router)
   tablets.add_routes(edit router)
+  planning.add_routes(edit router)
   questions.add_routes(edit router)
   answers.add_routes(edit router)
   reports.add_routes(edit router)

@@ -2,14 +2,18 @@
 import ./facts { Fact, Family }
 import ./progress { Day, Progress }
 
-// A student with this many shaky families is given no new ones.
+// A student with this many shaky families in their plan is given no new ones.
 const most_shaky = 5
 
 // Today's families in order: the shaky ones that are due, the other reviews from the most overdue,
 // and then new ones. It's empty when the student is done for the day.
-pub fn families_for(student: Progress, today: Day) -> List<Family> {
-  // No review that's due is left out, and none is asked for early.
-  claim every family: Family {
+pub fn families_for(student: Progress, planned: [Family], today: Day) -> List<Family> {
+  proved require planned.all_distinct(family => family)
+
+  claim every family in result { planned.has(family) }
+
+  // No planned review that's due is left out, and none is asked for early.
+  claim every family in planned {
     if student.has_started(family) { result.has(family) == student.is_due(family, today) }
   }
 
@@ -21,20 +25,24 @@ pub fn families_for(student: Progress, today: Day) -> List<Family> {
   }
 
   claim every family: Family {
-    if not student.has_started(family) { result.has(family) == new_families(student).has(family) }
+    if not student.has_started(family) {
+      result.has(family) == new_families(student, planned).has(family)
+    }
   }
 
   // A student is never told that they're done while nothing is shaky and there's more to learn.
-  claim if result.is_empty() and not facts.families.any(family => student.is_shaky(family)) {
-    every family: Family { student.has_started(family) }
+  claim if result.is_empty() and not planned.any(family => student.is_shaky(family)) {
+    every family in planned { student.has_started(family) }
   }
 
-  reviews(student, today) + new_families(student)
+  reviews(student, planned, today) + new_families(student, planned)
 }
 
-fn reviews(student: Progress, today: Day) -> List<Family> {
-  claim every family: Family { result.has(family) == student.is_due(family, today) } by {
-    facts.each_family_is_listed_once(family)
+// The sort is stable, so ties stay in the plan's order.
+fn reviews(student: Progress, planned: [Family], today: Day) -> List<Family> {
+  proved require planned.all_distinct(family => family)
+  claim every family: Family {
+    result.has(family) == (planned.has(family) and student.is_due(family, today))
   }
 
   claim result.all_distinct(family => family)
@@ -42,8 +50,7 @@ fn reviews(student: Progress, today: Day) -> List<Family> {
     every j in 0..i { may_precede(student, result[j], result[i]) }
   }
 
-  due = facts.families.filter(family => student.is_due(family, today))
-  prove facts.families.all_distinct(family => family)
+  due = planned.filter(family => student.is_due(family, today))
   prove due.all_distinct(family => family)
   due.sorted_by(family => {
     (not student.is_shaky(family), student.next_review(family) else panic("it's due"))
@@ -59,26 +66,24 @@ spec fn may_precede(student: Progress, first: Family, second: Family) -> Bool {
   first_due <= second_due
 }
 
-fn new_families(student: Progress) -> List<Family> {
-  // They're the first that the student hasn't started: five, less one for each shaky family.
-  spec shaky = facts.families.count(family => student.is_shaky(family))
-  spec unseen = facts.families.filter(family => not student.has_started(family))
+fn new_families(student: Progress, planned: [Family]) -> List<Family> {
+  proved require planned.all_distinct(family => family)
+
+  // They're the plan's first that the student hasn't started: five, less one for each of its shaky
+  // families.
+  spec shaky = planned.count(family => student.is_shaky(family))
+  spec unseen = planned.filter(family => not student.has_started(family))
   claim result == unseen[..min(max(5 - shaky, 0), unseen.size)]
-  claim every family in result { not student.has_started(family) }
+  claim every family in result { planned.has(family) and not student.has_started(family) }
   claim result.all_distinct(family => family)
   claim if result.is_empty() and shaky < 5 {
-    every family: Family { student.has_started(family) }
+    every family in planned { student.has_started(family) }
   }
 
-  room = most_shaky - facts.families.count(family => student.is_shaky(family))
+  room = most_shaky - planned.count(family => student.is_shaky(family))
   if room <= 0 { return [] }
-  unstarted = facts.families.filter(family => not student.has_started(family))
-  prove facts.families.all_distinct(family => family)
+  unstarted = planned.filter(family => not student.has_started(family))
   prove unstarted.all_distinct(family => family)
-  prove every family: Family { facts.families.has(family) } by {
-    facts.each_family_is_listed_once(family)
-  }
-
   copy unstarted.first_items(room)
 }
 

@@ -6,9 +6,9 @@ import server/verbs { Verbs }
 import ./access
 import ./calendar
 import ./cards
-import ./classes
 import ./drill
 import ./facts { Fact }
+import ./planning
 
 pub fn add_routes(edit router: http.Router<Text>) {
   router.with(access.for_tablets, group => group.read("GET /students/:student_id/next", show_next))
@@ -23,10 +23,11 @@ fn show_next(tablet: SignedIn<Text>, student_id: Int) -> Next {
   db.snapshot(tx => {
     student = classroom.student(edit tx, student_id)
     known = cards.load(edit tx, student)
-    items = drill.families_for(known, today).map(family => {
+    plan = planning.class_plan(edit tx, classroom)
+    items = drill.families_for(known, plan.families(), today).map(family => {
       Questions { family: family.numbers(), facts: drill.facts_for(known, family, today) }
     })
 
-    Next { name: student.name, time_limit_ms: classes.time_limit_ms(edit tx, classroom), items }
+    Next { name: student.name, time_limit_ms: plan.time_limit_ms, items }
   })
 }

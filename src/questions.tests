@@ -1,6 +1,8 @@
 import server/scenarios { Reply }
 import ./answers { Desk, new_desk, post, skip_to }
+import ./facts { fact }
 import ./main { with_server }
+import ./planning { new_room, plan_class }
 
 with scenarios
 
@@ -48,5 +50,59 @@ test "a tablet can't ask about another class's student" {
   with_server(() => {
     (anns, bos) = (new_desk("ann"), new_desk("bo"))
     expect next(Desk { ..copy anns, tablet: bos.tablet }).status() == 404
+  })
+}
+
+// The families in the student's drill, as in "[0,0,0] [0,1,1]".
+pub fn drilled(desk: Desk) -> Text {
+  reply = next(desk)
+  List.filled_by(reply.int_at("items.size"), i => reply.json_at("items.{i}.family")).join(" ")
+}
+
+// Quickly answers all of the family that has this fact. `round` keeps the answers' ids apart.
+pub fn recall_family(desk: Desk, round: Str, one_fact: Str) {
+  for asked in fact(one_fact).family().facts() {
+    expect post(desk, "{round} {asked}", "{asked}", asked.solution()).text_at("outcome") == "quick"
+  }
+}
+
+fn fact_by_fact(desk: Desk) -> Text {
+  desk.class.teacher.get("{desk.class.path}/students/{desk.student_id}/progress").body
+}
+
+test "new families follow the plan's order" {
+  with_server(() => {
+    room = new_room()
+    _ = plan_class(room.class, `{"topics":["8-3","make 10","doubles"]}`)
+    expect drilled(room.zoe) == "[3,5,8] [0,10,10] [1,9,10] [2,8,10] [3,7,10]"
+  })
+}
+
+test "shaky families outside the plan hold nothing up, and come back when they're planned" {
+  with_server(() => {
+    room = new_room()
+    for missed in ["0+0", "0+1", "0+2", "1+1", "0+3"] { _ = post(room.zoe, missed, missed, 99) }
+    before = fact_by_fact(room.zoe)
+    for (body, families) in [
+      (`{"topics":["make 10"]}`, "[0,10,10] [1,9,10] [2,8,10] [3,7,10] [4,6,10]"),
+      (`{"topics":["make 10","1+1"]}`, "[1,1,2] [0,10,10] [1,9,10] [2,8,10] [3,7,10]"),
+      ("\{}", "[0,0,0] [0,1,1] [0,2,2] [1,1,2] [0,3,3]"),
+    ] {
+      _ = plan_class(room.class, body)
+      expect drilled(room.zoe) == families and fact_by_fact(room.zoe) == before
+    }
+  })
+}
+
+test "the plan's order only breaks ties between reviews" {
+  with_server(() => {
+    room = new_room()
+    recall_family(room.zoe, "Monday", "1+1")
+    skip_to("2027-03-02T15:00:00Z")
+    for double in ["2+2", "3+3"] { recall_family(room.zoe, "Tuesday", double) }
+    skip_to("2027-03-04T15:00:00Z")
+    _ = post(room.zoe, "a", "4+4", 9)
+    _ = plan_class(room.class, `{"topics":["5+5","3+3","2+2","1+1","4+4"]}`)
+    expect drilled(room.zoe) == "[4,4,8] [1,1,2] [3,3,6] [2,2,4] [5,5,10]"
   })
 }

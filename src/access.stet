@@ -205,6 +205,12 @@ fn Enrolled.writable_cards(self) -> sql.Writable<Cards> {
 
 pub fn Enrolled.cards(self) -> sql.Rows<Cards> { @writable_cards().read_only() }
 
+fn Enrolled.writable_answers(self) -> sql.Writable<Answers> {
+  Answers.under(@classroom.writable_students().as_parents()).writable().under_parent(@id)
+}
+
+pub fn Enrolled.answers(self) -> sql.Rows<Answers> { @writable_answers().read_only() }
+
 // A student who is locked until the commit, so that their answers are recorded one at a time.
 pub check Answering { pub readonly student: Enrolled }
 
@@ -216,8 +222,4 @@ pub fn Classroom.lock_student(self, edit tx: Tx, id: Int) -> Answering {
 
 pub fn Answering.cards(self) -> sql.Writable<Cards> { @student.writable_cards() }
 
-pub fn Answering.answers(self) -> sql.Writable<Answers> {
-  Answers.under(@student.classroom.writable_students().as_parents())
-    .writable()
-    .under_parent(@student.id)
-}
+pub fn Answering.answers(self) -> sql.Writable<Answers> { @student.writable_answers() }

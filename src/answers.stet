@@ -6,12 +6,12 @@ import server/db { Tx }
 import server/http { SignedIn }
 import server/row
 import server/verbs { Verbs }
-import ./access { Answering }
+import ./access { Answering, Enrolled }
 import ./calendar { date_of }
 import ./cards
 import ./classes
-import ./facts { Fact }
-import ./progress { Answer, Outcome }
+import ./facts { Fact, Family }
+import ./progress { Answer, Day, Outcome }
 
 pub fn add_routes(edit router: http.Router<Text>) {
   // An idempotency key lasts a day, and a retry after that would count as another day's answer. So
@@ -119,4 +119,10 @@ fn add_answer(edit tx: Tx, student: Answering, id: Str, answer: Answer) {
     insert into {student.answers()} (id, fact, given, took_ms, limit_ms, day)
     values ({id}, {answer.fact}, {answer.given}, {answer.took_ms}, {answer.limit_ms}, {date})
     """)
+}
+
+pub fn families_answered(edit tx: Tx, student: Enrolled, day: Day) -> Set<Family> {
+  answered =
+    tx.all<Fact>("select distinct fact from {student.answers()} where day = {date_of(day)}")
+  Set.of(answered.map(Fact.family))
 }

@@ -32,7 +32,7 @@ data Turn { after_days: Pause, child: Child, asked: Asked, outcome: Outcome }
 
 // What the server should send for `GET /students/:id/next`.
 fn drill_json(known: Progress, today: Int) -> Text {
-  items = drill.families_for(known, facts.families, today).map(family => {
+  items = drill.families_for(known, facts.families, none, today).map(family => {
     json.object()
       .put("family", family.numbers())
       .put("facts", drill.facts_for(known, family, today))

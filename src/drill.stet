@@ -5,9 +5,63 @@ import ./progress { Day, Progress }
 // A student with this many shaky families in their plan is given no new ones.
 const most_shaky = 5
 
-// Today's families in order: the shaky ones that are due, the other reviews from the most overdue,
-// and then new ones. It's empty when the student is done for the day.
-pub fn families_for(student: Progress, planned: [Family], today: Day) -> List<Family> {
+// A student's daily number, and the families that they've answered today, planned or not.
+pub data Places { per_day: Size, used_by: Set<Family> }
+
+// Today's families in order. It's empty when the student is done for the day.
+pub fn families_for(
+  student: Progress,
+  planned: [Family],
+  places: Places?,
+  today: Day,
+) -> List<Family> {
+  proved require planned.all_distinct(family => family)
+
+  spec ready = ready_families(student, planned, today)
+  claim result == if places is some(daily) { those_that_fit(ready, daily) } else { ready }
+  claim every family in result { planned.has(family) }
+
+  // Answering all of it never takes a student past their number, or further past it.
+  claim if places is some(daily) {
+    daily.used_by.size + result.count(family => not daily.used_by.has(family))
+      <= max(daily.per_day, daily.used_by.size)
+  }
+
+  // However low the number, a planned family that was missed today can be put right.
+  claim every family in planned {
+    if places is some(daily) and daily.used_by.has(family) and student.is_due(family, today) {
+      result.has(family)
+    }
+  }
+
+  families = ready_families(student, planned, today)
+  if places is some(daily) { those_that_fit(families, daily) } else { families }
+}
+
+fn those_that_fit(ready: [Family], places: Places) -> List<Family> {
+  spec others = ready.filter(family => not places.used_by.has(family))
+  spec left = max(places.per_day - places.used_by.size, 0)
+  claim result.filter(family => not places.used_by.has(family)) == others[..min(left, others.size)]
+  claim every family in ready {
+    if places.used_by.has(family) { result.has(family) }
+  }
+
+  var kept = List<Family>(), free = places.per_day - places.used_by.size
+  for family in ready {
+    if places.used_by.has(family) {
+      kept.push(family)
+    } else if free > 0 {
+      kept.push(family)
+      free -= 1
+    }
+  }
+
+  kept
+}
+
+// The drill with no daily number: the shaky families that are due, the other reviews from the most
+// overdue, and then new ones.
+fn ready_families(student: Progress, planned: [Family], today: Day) -> List<Family> {
   proved require planned.all_distinct(family => family)
 
   claim every family in result { planned.has(family) }

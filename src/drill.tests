@@ -2,7 +2,7 @@ import ./facts { fact }
 import ./progress { Outcome, answer_family, answer_to }
 
 fn listed(student: Progress, today: Day) -> Text {
-  families_for(student, facts.families, today).map(family => "{family}").join(" ")
+  families_for(student, facts.families, none, today).map(family => "{family}").join(" ")
 }
 
 expect listed(Progress {}, 0) == "0+0=0 0+1=1 0+2=2 1+1=2 0+3=3"
@@ -32,7 +32,7 @@ test "a family's unanswered facts come before its answered ones" {
 
 // Answers whatever comes first until nothing is left, with `outcomes` and then quickly.
 fn drill_for_a_day(edit student: Progress, today: Day, edit outcomes: List<Outcome>) {
-  while families_for(student, facts.families, today).first() is some(family) {
+  while families_for(student, facts.families, none, today).first() is some(family) {
     asked = facts_for(student, family, today)[0]
     student = student.after(answer_to(asked, outcomes.pop() else :quick, today))
   }

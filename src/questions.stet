@@ -4,9 +4,10 @@ import server/db
 import server/http { SignedIn }
 import server/verbs { Verbs }
 import ./access
+import ./answers
 import ./calendar
 import ./cards
-import ./drill
+import ./drill { Places }
 import ./facts { Fact }
 import ./planning
 
@@ -24,7 +25,11 @@ fn show_next(tablet: SignedIn<Text>, student_id: Int) -> Next {
     student = classroom.student(edit tx, student_id)
     known = cards.load(edit tx, student)
     plan = planning.class_plan(edit tx, classroom)
-    items = drill.families_for(known, plan.families(), today).map(family => {
+    places = plan.families_per_day.map(per_day => {
+      Places { per_day, used_by: answers.families_answered(edit tx, student, today) }
+    })
+
+    items = drill.families_for(known, plan.families(), places, today).map(family => {
       Questions { family: family.numbers(), facts: drill.facts_for(known, family, today) }
     })
 

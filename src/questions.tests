@@ -1,8 +1,10 @@
+import tasks
 import server/scenarios { Reply }
 import ./answers { Desk, new_desk, post, skip_to }
 import ./facts { fact }
 import ./main { with_server }
 import ./planning { new_room, plan_class }
+import ./tablets { new_tablet }
 
 with scenarios
 
@@ -85,6 +87,7 @@ test "shaky families outside the plan hold nothing up, and come back when they'r
     before = fact_by_fact(room.zoe)
     for (body, families) in [
       (`{"topics":["make 10"]}`, "[0,10,10] [1,9,10] [2,8,10] [3,7,10] [4,6,10]"),
+      (`{"topics":["make 10"],"families_per_day":6}`, "[0,10,10]"),
       (`{"topics":["make 10","1+1"]}`, "[1,1,2] [0,10,10] [1,9,10] [2,8,10] [3,7,10]"),
       ("\{}", "[0,0,0] [0,1,1] [0,2,2] [1,1,2] [0,3,3]"),
     ] {
@@ -104,5 +107,76 @@ test "the plan's order only breaks ties between reviews" {
     _ = post(room.zoe, "a", "4+4", 9)
     _ = plan_class(room.class, `{"topics":["5+5","3+3","2+2","1+1","4+4"]}`)
     expect drilled(room.zoe) == "[4,4,8] [1,1,2] [3,3,6] [2,2,4] [5,5,10]"
+  })
+}
+
+test "a daily number ends the drill, but a miss can always be put right" {
+  with_server(() => {
+    room = new_room()
+    two_a_day = `{"topics":["make 10"],"families_per_day":2}`
+    _ = plan_class(room.class, two_a_day)
+    expect drilled(room.zoe) == "[0,10,10] [1,9,10]"
+    recall_family(room.zoe, "Monday", "0+10")
+    expect drilled(room.zoe) == "[1,9,10]"
+
+    for (asked, given) in [("1+9", 11), ("9+1", 10), ("10-1", 9), ("10-9", 1)] {
+      _ = post(room.zoe, asked, asked, given)
+    }
+
+    expect drilled(room.zoe) == "[1,9,10]"
+    for body in [`{"topics":["make 10"],"families_per_day":1}`, two_a_day] {
+      _ = plan_class(room.class, body)
+      expect drilled(room.zoe) == "[1,9,10]"
+    }
+
+    _ = post(room.zoe, "put right", "1+9", 10)
+    expect drilled(room.zoe) == "" and drilled(room.max) == "[0,10,10] [1,9,10]"
+    skip_to("2027-03-02T15:00:00Z")
+    expect drilled(room.zoe) == "[1,9,10] [2,8,10]"
+  })
+}
+
+test "a review that doesn't fit stays due" {
+  with_server(() => {
+    room = new_room()
+    for double in ["1+1", "2+2", "3+3"] { recall_family(room.zoe, "Monday", double) }
+    skip_to("2027-03-03T15:00:00Z")
+    _ = plan_class(room.class, `{"topics":["3+3","2+2","1+1","4+4"],"families_per_day":2}`)
+    expect drilled(room.zoe) == "[3,3,6] [2,2,4]"
+    for double in ["3+3", "2+2"] { recall_family(room.zoe, "Wednesday", double) }
+    expect drilled(room.zoe) == ""
+
+    report = room.class.teacher.get("{room.class.path}/students/{room.zoe.student_id}/progress")
+    expect report.json_at("items.0.family") == "[1,1,2]"
+    expect report.text_at("items.0.next_review") == "2027-03-03"
+    skip_to("2027-03-04T15:00:00Z")
+    expect drilled(room.zoe) == "[1,1,2] [4,4,8]"
+  })
+}
+
+test "places come back at the school's midnight, and a late retry uses none" {
+  with_server(() => {
+    room = new_room()
+    _ = plan_class(room.class, `{"topics":["doubles"],"families_per_day":1}`)
+    recall_family(room.zoe, "Monday", "3+5")
+    skip_to("2027-03-02T04:58:00Z")
+    expect drilled(room.zoe) == ""
+    skip_to("2027-03-02T05:00:00Z")
+    recall_family(room.zoe, "Monday", "3+5")
+    expect drilled(room.zoe) == "[0,0,0]"
+  })
+}
+
+test "two tablets that use a student's last place at once both count, and can both be put right" {
+  with_server(() => {
+    room = new_room()
+    _ = plan_class(room.class, `{"topics":["doubles"],"families_per_day":1}`)
+    desks = [copy room.zoe, Desk { ..copy room.zoe, tablet: new_tablet(room.class).client }]
+    simulate(only: [], () => {
+      statuses = tasks.map_index(2, i => post(desks[i], "{i}", ["2+2", "1+1"][i], 9).status())
+      expect statuses == [200, 200]
+    })
+
+    expect drilled(room.zoe) == "[1,1,2] [2,2,4]"
   })
 }

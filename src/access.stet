@@ -13,6 +13,7 @@ import server/row_ids
 import server/tables
 import server/verbs
 import ./database
+import ./plan { OwnPlan }
 
 pub const admin_role = 1
 
@@ -191,12 +192,22 @@ Answers is tables.OfParent {
 
 // A student who was found in the caller's class. Their progress can't be reached without one, so a
 // statement returns at most one student's cards. A whole class's take too long to read at once.
-pub check Enrolled { id: Int, pub readonly name: Text, classroom: Classroom }
+pub check Enrolled {
+  id: Int,
+  pub readonly name: Text,
+  pub readonly own_plan: OwnPlan,
+  classroom: Classroom,
+}
+
+data StudentRow is sql.Row { name: Text, own_plan: OwnPlan }
+
+const student_columns: Sql = "name, topics, families_per_day, time_limit_ms"
 
 // Another class's student gets 404, as if they didn't exist.
 pub fn Classroom.student(self, edit tx: Tx, id: Int) -> Enrolled {
-  name = error.found(tx.one<Text>("select name from {@students()} where id = {id}"))
-  Enrolled { id, name, classroom: Classroom { id: @id } }
+  found =
+    error.found(tx.one<StudentRow>("select {student_columns} from {@students()} where id = {id}"))
+  Enrolled { id, name: found.name, own_plan: found.own_plan, classroom: Classroom { id: @id } }
 }
 
 fn Enrolled.writable_cards(self) -> sql.Writable<Cards> {
@@ -215,9 +226,17 @@ pub fn Enrolled.answers(self) -> sql.Rows<Answers> { @writable_answers().read_on
 pub check Answering { pub readonly student: Enrolled }
 
 pub fn Classroom.lock_student(self, edit tx: Tx, id: Int) -> Answering {
-  name =
-    error.found(tx.one<Text>("select name from {@writable_students()} where id = {id} for update"))
-  Answering { student: Enrolled { id, name, classroom: Classroom { id: @id } } }
+  found = error.found(tx.one<StudentRow>("""
+    select {student_columns} from {@writable_students()} where id = {id} for update
+    """))
+  Answering {
+    student: Enrolled {
+      id,
+      name: found.name,
+      own_plan: found.own_plan,
+      classroom: Classroom { id: @id },
+    },
+  }
 }
 
 pub fn Answering.cards(self) -> sql.Writable<Cards> { @student.writable_cards() }

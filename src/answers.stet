@@ -9,8 +9,8 @@ import server/verbs { Verbs }
 import ./access { Answering, Enrolled }
 import ./calendar { date_of }
 import ./cards
-import ./classes
 import ./facts { Fact, Family }
+import ./planning
 import ./progress { Answer, Day, Outcome }
 
 pub fn add_routes(edit router: http.Router<Text>) {
@@ -32,14 +32,20 @@ data Posted is Json { id: AnswerId, fact: Fact, answer: Int??, took_ms: Millisec
 data Marked is Json { outcome: Outcome, solution: Int, is_mastered: Bool, next_review: Date }
 
 fn post_answer(tablet: SignedIn<Text>, edit tx: Tx, student_id: Int, posted: Posted) -> Marked {
-  // What's saved is what was posted, with the server's day and the class's time limit.
+  // What's saved is what was posted, with the server's day.
   claim before add_answer(_, _, id, answer) {
     id == posted.id
       and answer.fact == posted.fact
       and some(answer.given) == posted.answer
       and answer.took_ms == posted.took_ms
       and (any calendar.today() returned day { answer.day == day })
-      and (any classes.time_limit_ms(_, _) returned limit { answer.limit_ms == limit })
+  }
+
+  // It's judged by the student's own time limit, or if they have none, by the class's.
+  claim before add_answer(_, saved_for, _, answer) {
+    any planning.class_plan(_, _) returned class {
+      answer.limit_ms == (saved_for.student.own_plan.time_limit_ms else class.time_limit_ms)
+    }
   }
 
   // Cards are loaded under the student's lock, so another tablet's answer can't be overwritten.
@@ -72,11 +78,12 @@ fn post_answer(tablet: SignedIn<Text>, edit tx: Tx, student_id: Int, posted: Pos
 
   classroom = access.lock_classroom_of(edit tx, tablet)
   answering = classroom.lock_student(edit tx, student_id)
+  plan = answering.student.own_plan.in_force(planning.class_plan(edit tx, classroom))
   answer = Answer {
     fact: posted.fact,
     given: error.check_field("answer", posted.answer, "is needed"),
     took_ms: posted.took_ms,
-    limit_ms: classes.time_limit_ms(edit tx, classroom),
+    limit_ms: plan.time_limit_ms,
     day: calendar.today(),
   }
 

@@ -9,7 +9,8 @@ import server/owned
 import server/row
 import server/row_ids { Id }
 import server/verbs { Verbs }
-import ./access { Classes, Classroom, Teacher }
+import ./access { Classes, Teacher }
+import ./plan { TimeLimit }
 
 pub fn add_routes(edit router: http.Router<Text>) {
   router.read("GET /classes", list_classes)
@@ -24,16 +25,10 @@ const max_classes_per_teacher = 200
 pub type Name = Text
   where not it.is_blank() and it.char_count() <= 100, "must have 1 to 100 characters"
 
-type TimeLimit = Int where it >= 1
-
 data Class is Json, Row { id: Id<Classes>, teacher_id: Text, name: Text, time_limit_ms: Int }
 
 // What a teacher chooses.
 data Choices is Json, Row { name: Name, time_limit_ms: TimeLimit = 3000 }
-
-pub fn time_limit_ms(edit tx: Tx, classroom: Classroom) -> Int {
-  row.required(tx.one<Int>("select time_limit_ms from {classroom.class()}"))
-}
 
 fn list_classes(caller: SignedIn<Text>, paging: owned.Wanted<200>) -> Page<Class> {
   db.page<Class>(access.classes_of(caller), "id", paging.page())

@@ -115,5 +115,14 @@ pub Migrations is db.Schema {
           add column families_per_day bigint check (families_per_day between 1 and 66)
         """,
     ),
+    db.step(
+      "add_student_plan",
+      """
+        alter table student
+          add column topics text[],
+          add column families_per_day bigint check (families_per_day between 1 and 66),
+          add column time_limit_ms bigint check (time_limit_ms > 0)
+        """,
+    ),
   ]
 }

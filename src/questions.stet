@@ -24,7 +24,7 @@ fn show_next(tablet: SignedIn<Text>, student_id: Int) -> Next {
   db.snapshot(tx => {
     student = classroom.student(edit tx, student_id)
     known = cards.load(edit tx, student)
-    plan = planning.class_plan(edit tx, classroom)
+    plan = student.own_plan.in_force(planning.class_plan(edit tx, classroom))
     places = plan.families_per_day.map(per_day => {
       Places { per_day, used_by: answers.families_answered(edit tx, student, today) }
     })

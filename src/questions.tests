@@ -3,7 +3,7 @@ import server/scenarios { Reply }
 import ./answers { Desk, new_desk, post, skip_to }
 import ./facts { fact }
 import ./main { with_server }
-import ./planning { new_room, plan_class }
+import ./planning { new_room, plan_class, plan_student, student_path }
 import ./tablets { new_tablet }
 
 with scenarios
@@ -68,9 +68,7 @@ pub fn recall_family(desk: Desk, round: Str, one_fact: Str) {
   }
 }
 
-fn fact_by_fact(desk: Desk) -> Text {
-  desk.class.teacher.get("{desk.class.path}/students/{desk.student_id}/progress").body
-}
+fn fact_by_fact(desk: Desk) -> Text { desk.class.teacher.get("{student_path(desk)}/progress").body }
 
 test "new families follow the plan's order" {
   with_server(() => {
@@ -146,7 +144,7 @@ test "a review that doesn't fit stays due" {
     for double in ["3+3", "2+2"] { recall_family(room.zoe, "Wednesday", double) }
     expect drilled(room.zoe) == ""
 
-    report = room.class.teacher.get("{room.class.path}/students/{room.zoe.student_id}/progress")
+    report = room.class.teacher.get("{student_path(room.zoe)}/progress")
     expect report.json_at("items.0.family") == "[1,1,2]"
     expect report.text_at("items.0.next_review") == "2027-03-03"
     skip_to("2027-03-04T15:00:00Z")
@@ -178,5 +176,16 @@ test "two tablets that use a student's last place at once both count, and can bo
     })
 
     expect drilled(room.zoe) == "[1,1,2] [2,2,4]"
+  })
+}
+
+test "a student's own plan changes only their drill" {
+  with_server(() => {
+    room = new_room()
+    _ = plan_class(room.class, `{"topics":["make 10"],"families_per_day":2}`)
+    _ = plan_student(room.zoe, `{"topics":["doubles"]}`)
+    _ = plan_student(room.max, `{"families_per_day":3}`)
+    expect drilled(room.zoe) == "[0,0,0] [1,1,2]"
+    expect drilled(room.max) == "[0,10,10] [1,9,10] [2,8,10]"
   })
 }

@@ -4,7 +4,8 @@ import server/scenarios { anonymous, wait }
 import server/test_db
 import server/two_worlds
 import ./answers { Desk, desk_in, new_desk, post }
-import ./main { race_to_write, with_server }
+import ./main { race_to_write, run_sql, with_server }
+import ./planning { plan_class, plan_student }
 import ./students { TestClass, add_class, new_class }
 import ./tablets { new_tablet, taught_by }
 import ./teachers { logged_in, new_teacher }
@@ -18,6 +19,10 @@ fn set_up_class(name: Str) -> Customer {
   // The admin adds it, or the test's own hand-over would end it before it's revoked.
   lost = new_tablet(taught_by(desk.class, "admin"))
   _ = post(desk, "{name}'s answer", "3+5", 7)
+
+  // A plan has no text of a teacher's own, so these numbers are what tell two classes' apart.
+  _ = plan_class(desk.class, json.object().put("families_per_day", 40 + name.size).finish())
+  _ = plan_student(desk, json.object().put("time_limit_ms", 987_654_320 + name.size).finish())
   Customer {
     people: [copy teacher, desk.tablet],
     staff: [logged_in("admin")],
@@ -29,10 +34,18 @@ fn set_up_class(name: Str) -> Customer {
   }
 }
 
+// If both counted from 1, the test could take a teacher's own class for another's student.
+fn with_distinct_ids(scene: fn()) {
+  with_server(() => {
+    run_sql("alter sequence student_id_seq restart 5001")
+    scene()
+  })
+}
+
 // This finds each route by itself, including any that's added later.
 test "each route keeps one class's teacher and tablets out of another class" {
   set_time_limit(5m)
-  access_test.run(with_server, set_up_class, [
+  access_test.run(with_distinct_ids, set_up_class, [
     // An invitation works for whoever holds its code, and has nothing to do with a tablet's key.
     :shared_input("POST /join", "code"),
     :outlives_removal("POST /join"),
@@ -144,12 +157,13 @@ test "a class that's handed over is closed to its old teacher, and open to its n
 
 // The old teacher's change is held up after they've been let in, as when a tablet is posting.
 test "an old teacher's change can't be saved after their class has been handed over" {
-  change = each(0..5)
+  change = each(0..7)
   with_server(() => {
     (desk, bo, admin) = (new_desk("ann"), new_teacher("bo"), logged_in("admin"))
     (ann, path) = (copy desk.class.teacher, copy desk.class.path)
     (students, tablets) = ("{path}/students", "{path}/tablets")
     (student, tablet) = (desk.student_id, ann.get(tablets).text_at("items.0.id"))
+    plan = "{students}/{student}/plan"
     (table_name, list, method, address, body, status): (
       Sql,
       Text,
@@ -162,6 +176,8 @@ test "an old teacher's change can't be saved after their class has been handed o
       1 => ("student", students, "PATCH", "{students}/{student}", `{"name":"Max"}`, 200)
       2 => ("student", students, "POST", students, `{"name":"Max"}`, 201)
       3 => ("st_key", tablets, "DELETE", "{tablets}/{tablet}", "", 204)
+      4 => ("class", "{path}/plan", "PUT", "{path}/plan", `{"families_per_day":2}`, 200)
+      5 => ("student", plan, "PUT", plan, `{"families_per_day":2}`, 200)
       else =>
         ("st_key", tablets, "POST", tablets, `{"name":"Red","password":"ann's password"}`, 201)
     }

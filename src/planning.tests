@@ -1,8 +1,13 @@
-import server/scenarios { move_clock, Reply, TestClient }
+import sql
+import tasks
+import server/scenarios { Reply, move_clock, wait }
+import server/test_db
 import ./answers { Desk, post }
-import ./main { with_old_rows, with_server }
+import ./main { race_to_write, with_old_rows, with_server }
+import ./questions { drilled }
 import ./students { TestClass, add_class, new_class, new_student }
 import ./tablets { new_tablet }
+import ./teachers { logged_in, new_teacher }
 
 with scenarios
 
@@ -171,5 +176,95 @@ test "mastery goes by a student's own limit, whether it's longer or shorter than
       expect post(room.max, "{day}", "3+5", 8, 1001).json_at("is_mastered") == "false"
       move_clock(24h)
     }
+  })
+}
+
+test "plans are for the class's teacher and the admin, and go with the class when it's handed over" {
+  with_server(() => {
+    (room, bo, admin) = (new_room(), new_teacher("bo"), logged_in("admin"))
+    ann = room.class.teacher
+    plans = [
+      ("{room.class.path}/plan", plan_class(room.class, `{"topics":["doubles"]}`).body),
+      ("{student_path(room.zoe)}/plan", plan_student(room.zoe, `{"time_limit_ms":6000}`).body),
+    ]
+    for (path, saved) in plans {
+      for (client, status) in [(bo.client, 404), (room.zoe.tablet, 401)] {
+        expect client.get(path).status() == status and client.put(path, "\{}").status() == status
+      }
+
+      expect admin.get(path).body == saved
+    }
+
+    elsewhere = "{add_class("ann", ann).path}/students/{room.zoe.student_id}/plan"
+    expect ann.get(elsewhere).status() == 404 and ann.put(elsewhere, "\{}").status() == 404
+    expect admin.put("{student_path(room.max)}/plan", `{"families_per_day":3}`).status() == 200
+
+    to_bo = json.object().put("teacher_id", bo.id).finish()
+    expect admin.put("{room.class.path}/teacher", to_bo).status() == 200
+    for (path, saved) in plans {
+      expect ann.get(path).status() == 404 and ann.put(path, "\{}").status() == 404
+      expect bo.client.get(path).body == saved
+    }
+
+    expect bo.client.delete(student_path(room.zoe)).status() == 204
+    expect bo.client.get("{student_path(room.zoe)}/plan").status() == 404
+    expect bo.client.delete(room.class.path).status() == 204
+    expect bo.client.get("{room.class.path}/plan").status() == 404
+    expect test_db.rows("select id from student").is_empty()
+  })
+}
+
+test "of two plans that are put at once, one is kept whole" {
+  is_for_zoe = each(false, true)
+  with_server(() => {
+    room = new_room()
+    path = "{if is_for_zoe { student_path(room.zoe) } else { room.class.path }}/plan"
+    bodies = [`{"topics":["doubles"]}`, `{"families_per_day":3}`]
+    replies =
+      simulate(only: [], () => tasks.map_index(2, i => room.class.teacher.put(path, bodies[i])))
+    expect replies.map(reply => reply.int_at("in_force.families.size")) == [11, 66]
+    expect replies.map(reply => reply.json_at("families_per_day")) == ["null", "3"]
+    kept = room.class.teacher.get(path)
+    expect replies.any(reply => reply.body == kept.body)
+  })
+}
+
+// The first answer holds Zoe's lock, so the plan waits for it, and the second answer for the plan.
+test "an answer that was waiting while a student's limit changed is judged by the new one" {
+  with_server(() => {
+    room = new_room()
+    other = Desk { ..copy room.zoe, tablet: new_tablet(room.class).client }
+    replies = race_to_write("answer", i => {
+      wait(300ms * i)
+      match i {
+        0 => post(room.zoe, "a", "3+5", 8, took_ms: 6000)
+        1 => plan_student(room.zoe, `{"time_limit_ms":6000}`)
+        else => post(other, "b", "3+5", 8, took_ms: 6000)
+      }
+    })
+
+    expect replies[0].text_at("outcome") == "slow" and replies[2].text_at("outcome") == "quick"
+  })
+}
+
+const school_before_plans: [Sql] = [
+  "insert into st_member (id, name, login_name, role, stamp) values ('ann', 'ann', 'ann', 0, 'x')",
+  "insert into class (teacher_id, name, time_limit_ms) values ('ann', '2B', 4000)",
+  "insert into student (class_id, name) values (1, 'Zoe')",
+  "insert into answer values (1, 'a', '4+4', 9, 900, 4000, '2027-03-01')",
+  """
+    insert into card values (1, '4+4', '2027-03-01', 0, '2027-03-01', '\{}'),
+      (1, '8-4', '2027-03-01', 0, null, '\{}')
+    """,
+]
+
+test "older data has no plans, and its answers from today use places" {
+  with_old_rows(14, school_before_plans, () => {
+    class = TestClass { teacher_name: "admin", teacher: logged_in("admin"), path: "/classes/1" }
+    zoe = Desk { class, tablet: new_tablet(class).client, student_id: 1 }
+    expect student_reply(zoe).int_at("in_force.time_limit_ms") == 4000
+    expect drilled(zoe) == "[4,4,8] [0,0,0] [0,1,1] [0,2,2] [1,1,2]"
+    _ = plan_class(class, `{"families_per_day":2}`)
+    expect drilled(zoe) == "[4,4,8] [0,0,0]"
   })
 }

@@ -93,7 +93,7 @@ test "a teacher can't reach one class's students or tablets through their other 
     expect ann.delete(student).status() == 404
     expect ann.delete("{second.class.path}/tablets/{tablet_id}").status() == 404
     expect ann.get("{second.class.path}/progress").json_at("items")
-      == `[{"id":2,"name":"ann's student","mastered":[],"shaky":[]}]`
+      == `[{"id":2,"name":"ann's student","mastered":[],"shaky":[],"planned":66,"planned_mastered":0}]`
 
     expect ann.delete(second.class.path).status() == 204
     expect post(first, "b", "3+5", 8).status() == 200

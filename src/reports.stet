@@ -10,6 +10,7 @@ import ./access { Teacher }
 import ./calendar { date_of }
 import ./cards
 import ./facts { Fact, Family }
+import ./planning
 import ./progress { Progress }
 import ./students { Student }
 
@@ -24,44 +25,89 @@ pub fn add_routes(edit router: http.Router<Text>) {
   })
 }
 
+data Learner { student: Student, known: Progress, planned: Set<Family> }
+
+fn Learner.planned_mastered(self) -> Int {
+  @planned.count(family => @known.has_mastered_family(family))
+}
+
 // Every student in the class, by name.
-fn class_progress(edit tx: Tx, teacher: Teacher) -> List<(Student, Progress)> {
+fn class_progress(edit tx: Tx, teacher: Teacher) -> List<Learner> {
+  class_plan = planning.class_plan(edit tx, teacher.classroom)
   students.roster(edit tx, teacher.classroom).items.map(student => {
     enrolled = teacher.classroom.student(edit tx, student.id.value)
-    (student, cards.load(edit tx, enrolled))
+    planned = Set.of(enrolled.own_plan.in_force(class_plan).families())
+    Learner { student, known: cards.load(edit tx, enrolled), planned }
   })
 }
 
 // A family that's missed after it has been mastered is in both lists.
-data Summary is Json { id: Int, name: Text, mastered: List<List<Int>>, shaky: List<List<Int>> }
+data Summary is Json {
+  id: Int,
+  name: Text,
+  mastered: List<List<Int>>,
+  shaky: List<List<Int>>,
+  planned: Int,
+  planned_mastered: Int,
+}
+
 data ClassReport is Json { items: List<Summary> }
 
 fn show_class(teacher: Teacher, edit tx: Tx) -> ClassReport {
-  items = class_progress(edit tx, teacher).map(((student, known)) => Summary {
-    id: student.id.value,
-    name: student.name,
+  items = class_progress(edit tx, teacher).map(learner => Summary {
+    id: learner.student.id.value,
+    name: learner.student.name,
     mastered: facts.families
-      .filter(family => known.has_mastered_family(family))
+      .filter(family => learner.known.has_mastered_family(family))
       .map(Family.numbers),
-    shaky: facts.families.filter(family => known.is_shaky(family)).map(Family.numbers),
+    shaky: facts.families.filter(family => learner.known.is_shaky(family)).map(Family.numbers),
+    planned: learner.planned.size,
+    planned_mastered: learner.planned_mastered(),
   })
 
   ClassReport { items }
 }
 
-// For report cards: a row for each student, and a column for each family.
-fn download_class(teacher: Teacher, edit tx: Tx) -> http.Response {
+type Only = planned
+
+data Download { only: Only? }
+Download is http.Query { null_is_none = false }
+
+// For report cards: a row for each student, and a column for each family, or only for those that
+// are in someone's plan.
+fn download_class(teacher: Teacher, edit tx: Tx, asked: Download) -> http.Response {
+  by_plan = asked.only == :planned
+  learners = class_progress(edit tx, teacher)
+  columns = facts.families.filter(
+    family => not by_plan or learners.any(learner => learner.planned.has(family))
+  )
+
   var sheet = csv.Writer.for_people(',', [:general, :words])
   for title in ["id", "student", "families mastered", "facts mastered"] { sheet.write_cell(title) }
-  for family in facts.families { sheet.write_cell("{family}") }
+  if by_plan {
+    for title in ["families planned", "planned families mastered"] { sheet.write_cell(title) }
+  }
+
+  for family in columns { sheet.write_cell("{family}") }
   sheet.end_row()
 
-  for (student, known) in class_progress(edit tx, teacher) {
-    sheet.write_cell("{student.id.value}")
-    sheet.write_cell(student.name)
+  for learner in learners {
+    known = learner.known
+    sheet.write_cell("{learner.student.id.value}")
+    sheet.write_cell(learner.student.name)
     sheet.write_cell("{facts.families.count(family => known.has_mastered_family(family))}")
     sheet.write_cell("{known.cards.count((_, card) => card.is_mastered())}")
-    for family in facts.families { sheet.write_cell(standing(known, family)) }
+    if by_plan {
+      sheet.write_cell("{learner.planned.size}")
+      sheet.write_cell("{learner.planned_mastered()}")
+    }
+
+    for family in columns {
+      sheet.write_cell(
+        standing(known, family, is_left_out: by_plan and not learner.planned.has(family))
+      )
+    }
+
     sheet.end_row()
   }
 
@@ -69,13 +115,17 @@ fn download_class(teacher: Teacher, edit tx: Tx) -> http.Response {
 }
 
 // Mastery comes first, so a slip on the day doesn't take it off a report card.
-fn standing(known: Progress, family: Family) -> Literal {
+fn standing(known: Progress, family: Family, is_left_out: Bool) -> Literal {
   // A report card says that a family is mastered exactly when each of its facts is.
   claim (result == "mastered") == every fact in family.facts() { known.has_mastered(fact) }
 
+  // A plan never hides work that a student has done.
+  claim (result == "not planned") == (is_left_out and not known.has_started(family))
+
   if known.has_mastered_family(family) { return "mastered" }
   if known.is_shaky(family) { return "shaky" }
-  if known.has_started(family) { "learning" } else { "not started" }
+  if known.has_started(family) { return "learning" }
+  if is_left_out { "not planned" } else { "not started" }
 }
 
 data FactReport { fact: Fact, is_mastered: Bool, quick_days: List<Date>, missed_on: Date? }

@@ -2,6 +2,8 @@ import csv
 import server/scenarios { start }
 import ./answers { Desk, new_desk, post, skip_to }
 import ./main { run_sql, with_server }
+import ./planning { new_room, plan_class, plan_student }
+import ./questions { recall_family }
 import ./students { new_class, new_student }
 
 with scenarios
@@ -26,7 +28,8 @@ test "a teacher sees each student's mastered and shaky families" {
     (teacher, path) = (desk.class.teacher, "{desk.class.path}/progress")
     _ = new_student(desk.class, "Abe")
     practice(desk)
-    expect teacher.get(path).json_at("items.0") == `{"id":2,"name":"Abe","mastered":[],"shaky":[]}`
+    expect teacher.get(path).json_at("items.0")
+      == `{"id":2,"name":"Abe","mastered":[],"shaky":[],"planned":66,"planned_mastered":0}`
     expect teacher.get(path).json_at("items.1.mastered") == "[[4,4,8]]"
     expect teacher.get(path).json_at("items.1.shaky") == "[[5,5,10]]"
 
@@ -62,8 +65,8 @@ test "a new time zone keeps the days of earlier answers, and going back a day en
   })
 }
 
-fn downloaded(desk: Desk) -> List<List<Text>> {
-  reply = desk.class.teacher.get("{desk.class.path}/progress.csv")
+fn downloaded(desk: Desk, query: Str = "") -> List<List<Text>> {
+  reply = desk.class.teacher.get("{desk.class.path}/progress.csv{query}")
   expect reply.header("content-type") == sheets.content_type
   expect reply.header("content-disposition").contains("class-1-progress.csv")
   csv.rows(reply.body.trim_prefix("\u{feff}"), ',')
@@ -91,9 +94,11 @@ test "a class's reports keep its students' progress apart" {
     practice(desk)
     _ = post(abes, "a", "4+4", 9)
     report = desk.class.teacher.get("{desk.class.path}/progress")
-    expect report.json_at("items.0") == `{"id":2,"name":"Abe","mastered":[],"shaky":[[4,4,8]]}`
+    expect report.json_at("items.0")
+      == `{"id":2,"name":"Abe","mastered":[],"shaky":[[4,4,8]],"planned":66,"planned_mastered":0}`
     expect report.json_at("items.1")
-      == `{"id":1,"name":"ann's student","mastered":[[4,4,8]],"shaky":[[5,5,10]]}`
+      == `{"id":1,"name":"ann's student","mastered":[[4,4,8]],"shaky":[[5,5,10]],`
+        + `"planned":66,"planned_mastered":1}`
     expect downloaded(desk)[1..].map(row => row[..4].join(","))
       == ["2,Abe,0,0", "1,ann's student,1,3"]
   })
@@ -105,6 +110,58 @@ test "a student's name can't break a row, or run as a formula" {
     _ = (new_student(desk.class, "=1+1"), new_student(desk.class, "O\"Hara,\nZoë"))
     expect downloaded(desk).map(row => row[1])
       == ["student", "'=1+1", "O\"Hara,\nZoë", "ann's student"]
+  })
+}
+
+test "reports count each student's planned families, and the download can leave out the rest" {
+  with_server(() => {
+    room = new_room()
+    for day in 2..=4 {
+      for double in ["1+1", "4+4"] { recall_family(room.zoe, "day {day}", double) }
+      skip_to("2027-03-0{day}T15:00:00Z")
+    }
+
+    _ = post(room.max, "a", "0+2", 3)
+    plain = room.class.teacher.get("{room.class.path}/progress.csv")
+    _ = plan_class(room.class, `{"topics":["make 2"]}`)
+    _ = plan_student(room.max, `{"topics":["3+5","1+1"]}`)
+
+    report = room.class.teacher.get("{room.class.path}/progress")
+    expect report.int_at("items.0.planned") == 2 and report.int_at("items.0.planned_mastered") == 0
+    expect report.int_at("items.1.planned") == 2 and report.int_at("items.1.planned_mastered") == 1
+    expect downloaded(room.zoe, "?only=planned").map(row => row.join(",")) == [
+      "id,student,families mastered,facts mastered,families planned,planned families mastered,"
+        + "0+2=2,1+1=2,3+5=8",
+      "1,Max,0,0,2,0,shaky,not started,not started",
+      "2,Zoe,2,4,2,1,not started,mastered,not planned",
+    ]
+    expect room.class.teacher.get("{room.class.path}/progress.csv").body == plain.body
+  })
+}
+
+test "the planned columns are the students', and not the class's" {
+  with_server(() => {
+    desk = new_desk("ann")
+    expect downloaded(desk, "?only=planned")[1][4..].join(",") == "66,0" + ",not started".repeat(66)
+    _ = plan_class(desk.class, `{"topics":["doubles"]}`)
+    _ = plan_student(desk, `{"topics":["9+9","8-3"]}`)
+    expect downloaded(desk, "?only=planned")[0][6..] == ["3+5=8", "9+9=18"]
+    _ = desk.class.teacher.delete("{desk.class.path}/students/{desk.student_id}")
+    expect downloaded(desk, "?only=planned").map(row => Int(row.size)) == [6]
+  })
+}
+
+test "any other value of `only` is refused, and other parameters are ignored" {
+  with_server(() => {
+    desk = new_desk("ann")
+    for query in [
+      "only=all", "only=", "only", "only=Planned", "only=planned&only=all", "only=all&only=planned",
+    ] {
+      status = desk.class.teacher.get("{desk.class.path}/progress.csv?{query}").status()
+      expect (query, status) == (query, 400)
+    }
+
+    expect downloaded(desk, "?term=spring") == downloaded(desk)
   })
 }
 
@@ -124,5 +181,11 @@ test "the largest class's reports are sent with time to spare, once everything i
     sheet = class.teacher.get("{class.path}/progress.csv")
     expect sheet.status() == 200 and sheet.body.count(",66,242,") == 400
     expect class.teacher.get("{class.path}/progress").int_at("items.399.mastered.size") == 66
+
+    // The longest search: only the last of 100 topics has most of the families.
+    run_sql("update student set topics = array_fill('20-10'::text, array[99]) || 'within 20'::text")
+    planned = class.teacher.get("{class.path}/progress.csv?only=planned")
+    expect planned.status() == 200 and planned.body.count(",66,242,66,66,") == 400
+    expect class.teacher.get("{class.path}/progress").int_at("items.399.planned_mastered") == 66
   })
 }

@@ -20,6 +20,7 @@ pub fn families_for(
   spec ready = ready_families(student, planned, today)
   claim result == if places is some(daily) { those_that_fit(ready, daily) } else { ready }
   claim every family in result { planned.has(family) }
+  claim result.all_distinct(family => family)
 
   // Answering all of it never takes a student past their number, or further past it.
   claim if places is some(daily) {
@@ -46,8 +47,22 @@ fn those_that_fit(ready: [Family], places: Places) -> List<Family> {
     if places.used_by.has(family) { result.has(family) }
   }
 
+  claim every family in result { ready.has(family) }
+  claim if ready.all_distinct(family => family) { result.all_distinct(family => family) }
+  claim every i in 0..result.size {
+    every j in 0..i { appears_before(ready, result[j], result[i]) }
+  }
+
   var kept = List<Family>(), free = places.per_day - places.used_by.size
-  for family in ready {
+  for at, family in ready {
+    spec passed = ready[..at].filter(one => not places.used_by.has(one))
+
+    invariant kept.filter(one => not places.used_by.has(one)) == passed[..min(left, passed.size)]
+    invariant free == places.per_day - places.used_by.size - min(left, passed.size)
+    invariant every i in 0..kept.size {
+      every j in 0..i { appears_before(ready[..at], kept[j], kept[i]) }
+    }
+
     if places.used_by.has(family) {
       kept.push(family)
     } else if free > 0 {
@@ -78,6 +93,15 @@ fn ready_families(student: Progress, planned: [Family], today: Day) -> List<Fami
     every j in 0..i { may_precede(student, result[j], result[i]) }
   }
 
+  // Ties, and new families, follow the plan's order.
+  claim every i in 0..result.size {
+    every j in 0..i {
+      if may_precede(student, result[i], result[j]) {
+        appears_before(planned, result[j], result[i])
+      }
+    }
+  }
+
   claim every family: Family {
     if not student.has_started(family) {
       result.has(family) == new_families(student, planned).has(family)
@@ -102,6 +126,14 @@ fn reviews(student: Progress, planned: [Family], today: Day) -> List<Family> {
   claim result.all_distinct(family => family)
   claim every i in 0..result.size {
     every j in 0..i { may_precede(student, result[j], result[i]) }
+  }
+
+  claim every i in 0..result.size {
+    every j in 0..i {
+      if may_precede(student, result[i], result[j]) {
+        appears_before(planned, result[j], result[i])
+      }
+    }
   }
 
   due = planned.filter(family => student.is_due(family, today))

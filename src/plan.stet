@@ -12,8 +12,15 @@ pub data Plan is Row { topics: Topics?, families_per_day: PerDay?, time_limit_ms
 
 // In teaching order.
 pub fn Plan.families(self) -> List<Family> {
-  claim result == if @topics is some(chosen) { topics.families_of(chosen) } else { facts.families }
+  claim every family: Family {
+    result.has(family) == (@topics is not some(chosen) or chosen.any(topic => topic.has(family)))
+  } by {
+    facts.each_family_is_listed_once(family)
+  }
+
   claim result.all_distinct(family => family)
+  claim if @topics is none { result == facts.families }
+  claim if @topics is some(chosen) { result == topics.families_of(chosen) }
 
   if @topics is some(chosen) { topics.families_of(chosen) } else { facts.families }
 }

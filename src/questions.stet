@@ -19,6 +19,17 @@ data Questions is Json { family: List<Int>, facts: List<Fact> }
 data Next is Json { name: Text, time_limit_ms: Int, items: List<Questions> }
 
 fn show_next(tablet: SignedIn<Text>, student_id: Int) -> Next {
+  // The drill is made from this student's plan, with their class's where theirs has no value.
+  claim before drill.families_for(_, planned, places, _) {
+    any access.Classroom.student(_, _, id) returned found {
+      any planning.class_plan(_, _) returned class {
+        id == student_id
+          and planned == found.own_plan.in_force(class).families()[..]
+          and places?.per_day == found.own_plan.in_force(class).families_per_day
+      }
+    }
+  }
+
   classroom = access.classroom_of(tablet)
   today = calendar.today()
   db.snapshot(tx => {

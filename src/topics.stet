@@ -24,12 +24,44 @@ pub fn Topic.has(self, family: Family) -> Bool {
 
 // The sort is stable, so each topic's families stay in the usual order.
 pub fn families_of(chosen: [Topic]) -> List<Family> {
-  claim every family: Family { result.has(family) == chosen.any(topic => topic.has(family)) }
+  claim every family: Family { result.has(family) == chosen.any(topic => topic.has(family)) } by {
+    facts.each_family_is_listed_once(family)
+  }
+
   claim result.all_distinct(family => family)
 
-  facts.families.filter(family => chosen.any(topic => topic.has(family))).sorted_by(family => {
-    chosen.find_where(topic => topic.has(family)) else panic("a topic has it")
-  })
+  // They go by the first topic that has them, and then in the usual order.
+  claim every i in 0..result.size {
+    every j in 0..i {
+      first_place(chosen, result[j]) <= first_place(chosen, result[i])
+    }
+  }
+
+  claim every i in 0..result.size {
+    every j in 0..i {
+      if first_place(chosen, result[j]) == first_place(chosen, result[i]) {
+        appears_before(facts.families, result[j], result[i])
+      }
+    }
+  }
+
+  covered = facts.families.filter(family => chosen.any(topic => topic.has(family)))
+  prove facts.families.all_distinct(family => family)
+  prove covered.all_distinct(family => family)
+  prove every i in 0..covered.size {
+    every j in 0..i { appears_before(facts.families, covered[j], covered[i]) }
+  }
+
+  covered.sorted_by(family => first_place(chosen, family))
+}
+
+// It's past the end if no topic has the family.
+fn first_place(chosen: [Topic], family: Family) -> Int {
+  claim 0 <= result <= chosen.size
+  claim result == chosen.size or chosen[result].has(family)
+  claim every topic in chosen[..result] { not topic.has(family) }
+
+  chosen.find_where(topic => topic.has(family)) else chosen.size
 }
 
 pub Topic is Shown {

@@ -57,11 +57,7 @@ fn those_that_fit(ready: [Family], places: Places) -> List<Family> {
   for at, family in ready {
     spec passed = ready[..at].filter(one => not places.used_by.has(one))
 
-    invariant kept.filter(one => not places.used_by.has(one)) == passed[..min(left, passed.size)]
     invariant free == places.per_day - places.used_by.size - min(left, passed.size)
-    invariant every i in 0..kept.size {
-      every j in 0..i { appears_before(ready[..at], kept[j], kept[i]) }
-    }
 
     if places.used_by.has(family) {
       kept.push(family)

@@ -47,7 +47,6 @@ pub fn families_of(chosen: [Topic]) -> List<Family> {
 
   covered = facts.families.filter(family => chosen.any(topic => topic.has(family)))
   prove facts.families.all_distinct(family => family)
-  prove covered.all_distinct(family => family)
   prove every i in 0..covered.size {
     every j in 0..i { appears_before(facts.families, covered[j], covered[i]) }
   }

@@ -1,6 +1,6 @@
 #!/usr/bin/env python3
-"""Runs the built server: thirty tablets drill at once, the largest class is downloaded, and then
-the most keys that one teacher can add are ended."""
+"""Runs the built server: thirty tablets drill at once, the largest class is downloaded and given
+the longest plans, and then the most keys that one teacher can add are ended."""
 import csv
 import http.client
 import io
@@ -17,6 +17,13 @@ MASTER_EVERYTHING = """
     insert into card (student_id, fact, due, gap, missed_on, quick_days)
     select student.id, fact, '2027-01-07', 8, '2027-01-07', '{2027-01-04,2027-01-05,2027-01-06}'
     from student, (select distinct fact from answer) facts"""
+FILL_THE_DAY = """
+    delete from answer;
+    update card set due = '2020-01-01';
+    insert into answer
+    select student_id, n || day::text, '0+0', 0, 900, 3000, day
+    from (select min(id) as student_id from student) first, generate_series(1, 10000) n,
+      generate_series(current_date - 1, current_date + 2, '1 day') day"""
 FILL_WITH_KEYS = """
     insert into st_key (id, sum, holder, maker, kind, scopes, name, made)
     select '1814' || lpad(to_hex(class.id * 200 + n), 12, '0'),
@@ -104,9 +111,35 @@ def fill_quota(teacher, path, refusal):
     return ids
 
 
-def download(teacher, path):
-    text = timed("CSV", lambda: send(teacher, "GET", f"{path}/progress.csv"))
+def download(teacher, path, query=""):
+    text = timed(f"CSV{query}", lambda: send(teacher, "GET", f"{path}/progress.csv{query}"))
     return list(csv.reader(io.StringIO(text)))[1:]
+
+
+def plan_class(teacher, path, students, key):
+    """Gives the longest plans to a class that has mastered everything."""
+    plan = {"topics": ["20-10"] * 99 + ["within 20"], "families_per_day": 65}
+    saved = timed("class's plan", lambda: call(teacher, "PUT", f"{path}/plan", plan))
+    assert call(teacher, "GET", f"{path}/plan") == saved
+
+    def plan_student(student):
+        address = f"{path}/students/{student}/plan"
+        own = call(teacher, "PUT", address, {**plan, "time_limit_ms": 2**63 - 1})
+        assert call(teacher, "GET", address) == own
+        assert own["in_force"] == {**saved["in_force"], "time_limit_ms": 2**63 - 1}
+
+    with ThreadPoolExecutor(30) as pool:
+        timed("200 students' plans", lambda: list(pool.map(plan_student, students)))
+    rows = download(teacher, path, "?only=planned")
+    assert [row[2:] for row in rows] == [["66", "242", "66", "66"] + ["mastered"] * 66] * 200
+    report = timed("planned report", lambda: call(teacher, "GET", f"{path}/progress"))
+    assert [student["planned_mastered"] for student in report["items"]] == [66] * 200
+
+    # Everything is due, and a student has the most answers on whichever day it is at the school.
+    subprocess.run(["psql", "-q", "-c", FILL_THE_DAY, os.environ["DATABASE_URL"]], check=True)
+    busiest = f"/students/{min(students)}/next"
+    items = timed("longest drill", lambda: call(key, "GET", busiest))["items"]
+    assert [item["family"] for item in items] == saved["in_force"]["families"][:65]
 
 
 def run_class():
@@ -130,6 +163,7 @@ def run_class():
         assert len(timed("30 CSVs at once", lambda: set(downloads))) == 1
     report = timed("report", lambda: call(teacher, "GET", f"{path}/progress"))
     assert [len(student["mastered"]) for student in report["items"]] == [66] * 200
+    plan_class(teacher, path, students, keys[0])
     timed("delete", lambda: send(teacher, "DELETE", path))
 
 

@@ -15,6 +15,8 @@ None.
 9. A hand-over ends only that class's keys that the outgoing teacher added. A reset ends only the keys that the teacher added, and only with `end_tablets`. Neither ends a key that the admin added, or changes a student's progress.
 10. A drill never offers a family that's outside the student's plan, or one that would take them past their number of families for the day. So rules 3 and 4 are about when a family is due, and one that's due may have to wait.
 11. Setting or clearing a plan never changes what a student has mastered, what's shaky, or when a family is due.
+12. A move to another class never changes what a student has mastered, what's shaky, or when a family is due.
+13. A student is always in exactly one class, and no class has more than 200.
 
 ## Other rules
 - Each class has its own time limit, 3 seconds unless its teacher changes it. A student's own limit takes its place, even if it's shorter. An answer is judged once, by the limit of the moment, so a new limit neither gives nor takes away mastery.
@@ -47,7 +49,12 @@ None.
 - Handing a class to the teacher who already has it ends no keys, and nor does a hand-over that fails.
 - A reset with no body, `{}` or an `end_tablets` of false is an ordinary one. Any other value than true or false, including null, gets 400 and resets nothing. So does an unknown field, or a body that isn't a JSON object.
 - In data from before hand-overs ended keys, the first start ends each key whose adder is neither the class's teacher nor the admin. An older build then won't start on that database.
-- Deleting a class or a student deletes their answers and plans for good. A student can't move between classes, but a class can be renamed and handed over, and keeps its plans.
+- Deleting a class or a student deletes their answers and plans for good, but not those of a student who has moved out. A class can be renamed and handed over, and keeps its plans.
+- By rule 7, a teacher can move a student only between their own classes. Another teacher's class gets 404 even if it's full, so a move between two teachers takes the admin.
+- A move to a full class gets 409, but a student who isn't in the address's class gets 404 first. So does a move that's sent again, unless it repeats an `idempotency-key`. A `class_id` that's a whole number but no class's, such as 0, gets 404. A change that fails doesn't rename the student either.
+- A `class_id` of the student's own class moves nothing and gets 200, even if that's full. A `name` that comes with it still applies.
+- A student's answers move with them, as they were judged. So the families that they answered today use places in the new class's daily number, and an answer's `id` stays used.
+- Once a move has been answered, the old class's tablets get 404 for that student, even for a retry. An answer that was on its way is either saved first, by the old limit, or gets 404.
 - A teacher who still has a class can't be removed. An invitation's code lasts a week.
 - No two teachers have the same name, ignoring case. Adding a second gets 409, even if the first hasn't joined or has been reset. So a code that's lost or has expired is replaced by a reset.
 - A teacher can add classes until they have 200, a class has at most 200 students and 200 tablets, and a student at most 10,000 answers a day. More gets 409.

@@ -152,26 +152,24 @@ pub fn lock_classroom_of(edit tx: Tx, tablet: SignedIn<Text>) -> Classroom {
   classroom_of_device(api_keys_sql.lock_device(edit tx, tablet))
 }
 
+// It isn't a child table of Classes, since a child's parent can never change.
 pub type Students {}
-
-Students is tables.OfParent {
-  Parent = Classes
-  name = "student"
-  parent_column = "class_id"
-}
+Students is tables.Shared { name = "student" }
 
 pub Students is row_ids.Table {
   Key = Int
-  fn column() -> row_ids.Column { Students.whole(Classes.whole()).ids_in("id") }
+  fn column() -> row_ids.Column { Students.whole().ids_in("id") }
 }
 
-fn Classroom.writable_students(self) -> sql.Writable<Students> {
-  Students.under(@writable_class().as_parents()).writable().under_parent(@id)
+fn Classroom.writable_students(self) -> sql.Writable<Students, sql.Everyone> {
+  Students.rows().restrict_to("class_id = {@id}")
 }
 
 pub fn Classroom.students(self) -> sql.Rows<Students> { @writable_students().read_only() }
 
-pub fn Managing.students(self) -> sql.Writable<Students> { @classroom.writable_students() }
+pub fn Managing.students(self) -> sql.Writable<Students, sql.Everyone> {
+  @classroom.writable_students()
+}
 
 pub type Cards {}
 

@@ -40,13 +40,10 @@ fn add_student(teacher: Teacher, edit tx: Tx, new: Named) -> Created<Student> {
   students = teacher.lock_class(edit tx).students()
   count = row.required(tx.one<Int>("select count(*) from {students}"))
   if count >= max_students_per_class { fail error.conflict(code: "too_many_students") }
-  Created(
-    row.required(
-      tx.execute_one<Student>(
-        "insert into {students} (name) values ({new.name}) returning id, name"
-      )
-    )
-  )
+  Created(row.required(tx.execute_one<Student>("""
+    insert into {students} (class_id, name) values ({teacher.classroom.id}, {new.name})
+    returning id, name
+    """)))
 }
 
 fn rename_student(teacher: Teacher, edit tx: Tx, id: Int, new: Named) -> Student {

@@ -74,6 +74,20 @@ pub fn Teacher.lock_class(self, edit tx: Tx) -> Managing {
   Managing { classroom: Classroom { id } }
 }
 
+// Locks the teacher's class and another, in the order of their ids, so that opposite moves can't
+// deadlock. It fails with 404 unless the teacher reaches both.
+pub fn Teacher.lock_class_and(self, edit tx: Tx, other_id: Int) -> (Managing, Managing) {
+  ids = tx.all<Int>("""
+    select id from {classes_of(@signed_in)} where id in ({@classroom.id}, {other_id})
+    order by id for update
+    """)
+  if not ids.has(@classroom.id) or not ids.has(other_id) { fail error.not_found() }
+  (
+    Managing { classroom: Classroom { id: @classroom.id } },
+    Managing { classroom: Classroom { id: other_id } },
+  )
+}
+
 pub fn lock_any_class(_: Staff<Text>, edit tx: Tx, class_id: Int) -> Managing {
   id = error.found(tx.one<Int>("select id from {Classes.rows()} where id = {class_id} for update"))
   Managing { classroom: Classroom { id } }
@@ -169,6 +183,14 @@ pub fn Classroom.students(self) -> sql.Rows<Students> { @writable_students().rea
 
 pub fn Managing.students(self) -> sql.Writable<Students, sql.Everyone> {
   @classroom.writable_students()
+}
+
+// It waits for any answer that's being saved. Answers and cards name only their student, so they
+// follow without being written.
+pub fn Managing.send_student(self, edit tx: Tx, id: Int, to: Managing) {
+  leaving = Students.rows()
+    .restrict_to("class_id = {@classroom.id}", after_write: "class_id = {to.classroom.id}")
+  tx.must_change("update {leaving} set class_id = {to.classroom.id} where id = {id}")
 }
 
 pub type Cards {}

@@ -38,7 +38,7 @@ pub fn plan_student(desk: Desk, body: Str) -> Reply {
   reply
 }
 
-fn student_reply(desk: Desk) -> Reply { desk.class.teacher.get("{student_path(desk)}/plan") }
+pub fn student_reply(desk: Desk) -> Reply { desk.class.teacher.get("{student_path(desk)}/plan") }
 
 fn class_reply(class: TestClass) -> Reply { class.teacher.get("{class.path}/plan") }
 

@@ -68,7 +68,9 @@ pub fn recall_family(desk: Desk, round: Str, one_fact: Str) {
   }
 }
 
-fn fact_by_fact(desk: Desk) -> Text { desk.class.teacher.get("{student_path(desk)}/progress").body }
+pub fn fact_by_fact(desk: Desk) -> Text {
+  desk.class.teacher.get("{student_path(desk)}/progress").body
+}
 
 test "new families follow the plan's order" {
   with_server(() => {

@@ -7,13 +7,13 @@ import server/http { Created, SignedIn }
 import server/row
 import server/row_ids { Id }
 import server/verbs { Verbs }
-import ./access { Classroom, Students, Teacher }
+import ./access { Classroom, Managing, Students, Teacher }
 import ./classes { Name }
 
 pub fn add_routes(edit router: http.Router<Text>) {
   router.query("GET /classes/:class_id/students", list_students)
   router.change("POST /classes/:class_id/students", add_student)
-  router.change("PATCH /classes/:class_id/students/:id", rename_student)
+  router.change("PATCH /classes/:class_id/students/:id", change_student)
   router.change("DELETE /classes/:class_id/students/:id", remove_student)
   router.with(access.for_tablets, group => group.read("GET /students", list_for_tablet))
 }
@@ -34,23 +34,51 @@ fn list_for_tablet(tablet: SignedIn<Text>) -> Roster {
   db.snapshot(tx => roster(edit tx, classroom))
 }
 
+fn check_room(edit tx: Tx, class: Managing) {
+  count = row.required(tx.one<Int>("select count(*) from {class.students()}"))
+  if count >= max_students_per_class { fail error.conflict(code: "too_many_students") }
+}
+
 data Named is Json { name: Name }
 
 fn add_student(teacher: Teacher, edit tx: Tx, new: Named) -> Created<Student> {
-  students = teacher.lock_class(edit tx).students()
-  count = row.required(tx.one<Int>("select count(*) from {students}"))
-  if count >= max_students_per_class { fail error.conflict(code: "too_many_students") }
+  class = teacher.lock_class(edit tx)
+  check_room(edit tx, class)
   Created(row.required(tx.execute_one<Student>("""
-    insert into {students} (class_id, name) values ({teacher.classroom.id}, {new.name})
+    insert into {class.students()} (class_id, name) values ({teacher.classroom.id}, {new.name})
     returning id, name
     """)))
 }
 
-fn rename_student(teacher: Teacher, edit tx: Tx, id: Int, new: Named) -> Student {
-  students = teacher.lock_class(edit tx).students()
+data Changes { name: Name?, class_id: Int? }
+Changes is Json { null_is_none = false }
+
+fn change_student(teacher: Teacher, edit tx: Tx, id: Int, changes: Changes) -> Student {
+  if changes.name is none and changes.class_id is none {
+    fail error.bad_request("send a name, a class_id or both")
+  }
+
+  class = if changes.class_id is some(class_id) and class_id != teacher.classroom.id {
+    move_student(teacher, edit tx, id, class_id)
+  } else {
+    teacher.lock_class(edit tx)
+  }
+
   error.found(tx.execute_one<Student>("""
-    update {students} set name = {new.name} where id = {id} returning id, name
+    update {class.students()} set name = coalesce({changes.name}, name)
+    where id = {id} returning id, name
     """))
+}
+
+// Returns their new class.
+fn move_student(teacher: Teacher, edit tx: Tx, id: Int, class_id: Int) -> Managing {
+  (from, to) = teacher.lock_class_and(edit tx, class_id)
+
+  // A student who has already left gets 404, even if they took the other class's last place.
+  _ = teacher.classroom.student(edit tx, id)
+  check_room(edit tx, to)
+  from.send_student(edit tx, id, to)
+  to
 }
 
 fn remove_student(teacher: Teacher, edit tx: Tx, id: Int) {

@@ -1,8 +1,13 @@
 import json
 import tasks
-import server/scenarios { TestClient }
+import server/scenarios { Reply, TestClient, move_clock }
+import server/test_db
+import ./answers { Desk, post }
 import ./main { expect_one_winner, race_to_write, run_sql, with_server }
-import ./teachers { new_teacher }
+import ./planning { new_room, plan_class, plan_student, student_path, student_reply }
+import ./questions { drilled, fact_by_fact, recall_family }
+import ./tablets { new_tablet }
+import ./teachers { logged_in, new_teacher }
 
 with scenarios
 
@@ -65,5 +70,207 @@ test "of three students who are counted before any is saved, one gets the last p
     expect_one_winner(replies, 201, "too_many_students")
     other = add_class("ann", class.teacher)
     expect class.teacher.post("{other.path}/students", `{"name":"Zoe"}`).status() == 201
+  })
+}
+
+// Ann has 2B, with Max and Zoe, and 2C, which is empty and has a time limit of 6000. Their ids are
+// 1 and 2, and each has a tablet. `zoe_in_c` is how Zoe is reached once she has moved.
+data TwoClasses {
+  ann: TestClient,
+  b: TestClass,
+  c: TestClass,
+  max: Desk,
+  zoe: Desk,
+  zoe_in_c: Desk,
+}
+
+fn two_classes() -> TwoClasses {
+  room = new_room()
+  c = add_class("ann", room.class.teacher)
+  expect c.teacher.patch(c.path, `{"time_limit_ms":6000}`).status() == 200
+  zoe_in_c = Desk { class: c, tablet: new_tablet(c).client, student_id: room.zoe.student_id }
+  TwoClasses { ann: c.teacher, b: room.class, c, max: room.max, zoe: room.zoe, zoe_in_c }
+}
+
+const to_b = `{"class_id":1}`
+const to_c = `{"class_id":2}`
+
+fn change(desk: Desk, body: Str) -> Reply { desk.class.teacher.patch(student_path(desk), body) }
+
+fn TwoClasses.move_zoe(self) { expect change(@zoe, to_c).body == `{"id":2,"name":"Zoe"}` }
+
+fn names_in(listed: Reply) -> List<Text> {
+  List.filled_by(listed.int_at("items.size"), i => listed.text_at("items.{i}.name"))
+}
+
+fn names(class: TestClass) -> List<Text> { names_in(class.teacher.get("{class.path}/students")) }
+
+fn add_to_c(count: Int) {
+  run_sql("insert into student (class_id, name) select 2, 'Kit' from generate_series(1, {count})")
+}
+
+// Every list and report of the desk's class has just this student.
+fn expect_alone(desk: Desk, name: Str) {
+  (teacher, path) = (desk.class.teacher, desk.class.path)
+  for listed in [
+    teacher.get("{path}/students"),
+    desk.tablet.get("/students"),
+    teacher.get("{path}/progress"),
+  ] {
+    expect names_in(listed) == [name]
+  }
+
+  sheet = teacher.get("{path}/progress.csv").body.lines()
+  expect sheet.size == 2 and sheet[1].starts_with("{desk.student_id},{name},")
+}
+
+test "a student who moves is in the new class's lists and reports, with all of their history" {
+  with_server(() => {
+    school = two_classes()
+    for day in 1..=3 {
+      recall_family(school.zoe, "{day}", "1+1")
+      move_clock(24h)
+    }
+
+    _ = post(school.zoe, "missed", "3+5", 7)
+    before = fact_by_fact(school.zoe)
+    row_before = school.ann.get("{school.b.path}/progress.csv").body.lines()[2]
+    school.move_zoe()
+
+    expect_alone(school.zoe_in_c, "Zoe")
+    expect_alone(school.max, "Max")
+    report = school.ann.get("{school.c.path}/progress")
+    expect report.json_at("items.0.mastered") == "[[1,1,2]]"
+    expect report.json_at("items.0.shaky") == "[[3,5,8]]"
+    expect school.ann.get("{school.c.path}/progress.csv").body.lines()[1] == row_before
+    expect row_before.starts_with("2,Zoe,1,2,") and row_before.count("shaky") == 1
+    expect fact_by_fact(school.zoe_in_c) == before
+    expect school.ann.get("{student_path(school.zoe)}/progress").status() == 404
+    expect change(school.zoe, to_c).status() == 404
+  })
+}
+
+test "the new class's time limit judges new answers, and earlier ones stay as they were judged" {
+  with_server(() => {
+    school = two_classes()
+    zoe = school.zoe_in_c
+    expect post(school.zoe, "a", "3+5", 8, took_ms: 5000).text_at("outcome") == "slow"
+    school.move_zoe()
+    expect post(zoe, "a", "3+5", 8, took_ms: 5000).text_at("outcome") == "slow"
+    expect post(zoe, "a", "3+5", 7).text_at("code") == "id_reused"
+    expect quick_days(zoe) == "[]"
+    expect zoe.tablet.get("/students/{zoe.student_id}/next").int_at("time_limit_ms") == 6000
+    expect post(zoe, "b", "3+5", 8, took_ms: 5000).text_at("outcome") == "quick"
+    expect quick_days(zoe) == `["2027-03-01"]`
+  })
+}
+
+// Those of 3+5, if its family is the only one that the student has started.
+fn quick_days(desk: Desk) -> Text {
+  report = desk.class.teacher.get("{student_path(desk)}/progress")
+  expect report.text_at("items.0.facts.0.fact") == "3+5"
+  report.json_at("items.0.facts.0.quick_days")
+}
+
+test "a student's own plan moves with them, and the new class's fills it in" {
+  with_server(() => {
+    school = two_classes()
+    _ = plan_class(school.b, `{"topics":["doubles"]}`)
+    _ = plan_class(school.c, `{"topics":["make 10"],"families_per_day":8}`)
+    _ = plan_student(school.zoe, `{"families_per_day":2}`)
+    expect drilled(school.zoe) == "[0,0,0] [1,1,2]"
+    school.move_zoe()
+    expect student_reply(school.zoe_in_c).body
+      == `{"topics":null,"families_per_day":2,"time_limit_ms":null,"in_force":{"families":[`
+        + `[0,10,10],[1,9,10],[2,8,10],[3,7,10],[4,6,10],[5,5,10]],`
+        + `"families_per_day":2,"time_limit_ms":6000}}`
+    expect drilled(school.zoe_in_c) == "[0,10,10] [1,9,10]"
+  })
+}
+
+test "families that were answered today in the old class use places in the new one" {
+  with_server(() => {
+    school = two_classes()
+    _ = plan_class(school.c, `{"topics":["make 10"],"families_per_day":2}`)
+    recall_family(school.zoe, "Monday", "1+1")
+    school.move_zoe()
+    expect drilled(school.zoe_in_c) == "[0,10,10]"
+  })
+}
+
+test "a change to a student keeps the field that it leaves out" {
+  with_server(() => {
+    school = two_classes()
+    expect change(school.zoe, `{"name":"Zoe B"}`).body == `{"id":2,"name":"Zoe B"}`
+    expect names(school.b) == ["Max", "Zoe B"] and names(school.c).is_empty()
+    expect change(school.zoe, `{"name":"Zoe C","class_id":2}`).body == `{"id":2,"name":"Zoe C"}`
+    expect names(school.b) == ["Max"] and names(school.c) == ["Zoe C"]
+    expect change(school.zoe_in_c, to_b).body == `{"id":2,"name":"Zoe C"}`
+    expect names(school.b) == ["Max", "Zoe C"] and names(school.c).is_empty()
+  })
+}
+
+test "a full class takes nobody new, but its own students can be sent to it" {
+  with_server(() => {
+    school = two_classes()
+    add_to_c(200)
+    refused = change(school.zoe, `{"name":"Zoe C","class_id":2}`)
+    expect refused.status() == 409 and refused.text_at("code") == "too_many_students"
+    expect names(school.b) == ["Max", "Zoe"] and names(school.c).size == 200
+
+    kit = Desk { ..copy school.zoe_in_c, student_id: 3 }
+    expect change(kit, to_c).body == `{"id":3,"name":"Kit"}`
+    expect change(kit, `{"name":"Kat","class_id":2}`).body == `{"id":3,"name":"Kat"}`
+    expect school.ann.delete(student_path(kit)).status() == 204
+    school.move_zoe()
+    expect names(school.c).size == 200
+
+    // She isn't in 2B any more, which is said before that 2C is full. Leaving it needs no room.
+    expect change(school.zoe, to_c).status() == 404
+    expect change(school.zoe_in_c, to_b).status() == 200
+  })
+}
+
+test "a change that's refused changes nothing, not even the name" {
+  with_server(() => {
+    school = two_classes()
+    for (body, status) in [
+      ("\{}", 400),
+      ("", 400),
+      (`{"name":null}`, 400),
+      (`{"class_id":null}`, 400),
+      (`{"class_id":"2C"}`, 400),
+      (`{"class_id":"2"}`, 400),
+      (`{"class_id":1.5}`, 400),
+      (`{"class_id":9223372036854775808}`, 400),
+      (`{"name":"","class_id":2}`, 400),
+      (`{"name":null,"class_id":2}`, 400),
+      (`{"name":"\u0000","class_id":2}`, 400),
+      (`{"name":"Zoe C","class_id":null}`, 400),
+      (`{"name":"Zoe C","class":2}`, 400),
+      (`{"name":"Zoe C","class_id":999999}`, 404),
+      (`{"name":"Zoe C","class_id":0}`, 404),
+      (`{"name":"Zoe C","class_id":-1}`, 404),
+    ] {
+      expect (body, Int(change(school.zoe, body).status())) == (body, status)
+      expect names(school.b) == ["Max", "Zoe"] and names(school.c).is_empty()
+    }
+
+    // She isn't in 2C, so her address there can neither keep her nor fetch her.
+    for body in [to_b, to_c] { expect change(school.zoe_in_c, body).status() == 404 }
+  })
+}
+
+test "deleting the old class leaves a student who has moved alone" {
+  with_server(() => {
+    school = two_classes()
+    _ = post(school.zoe, "a", "3+5", 8)
+    plan = plan_student(school.zoe, `{"time_limit_ms":4000}`)
+    expect logged_in("admin").patch(student_path(school.zoe), to_c).status() == 200
+    expect school.ann.delete(school.b.path).status() == 204
+    expect student_reply(school.zoe_in_c).body == plan.body
+    expect quick_days(school.zoe_in_c) == `["2027-03-01"]`
+    expect post(school.zoe_in_c, "b", "5+3", 8, took_ms: 4001).text_at("outcome") == "slow"
+    expect test_db.rows("select id from answer order by id") == [["a"], ["b"]]
   })
 }

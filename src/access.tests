@@ -5,8 +5,8 @@ import server/test_db
 import server/two_worlds
 import ./answers { Desk, desk_in, new_desk, post }
 import ./main { race_to_write, run_sql, with_server }
-import ./planning { plan_class, plan_student }
-import ./students { TestClass, add_class, new_class }
+import ./planning { plan_class, plan_student, student_path }
+import ./students { TestClass, add_class, move_to, new_class, new_student }
 import ./tablets { new_tablet, taught_by }
 import ./teachers { logged_in, new_teacher }
 
@@ -23,6 +23,11 @@ fn set_up_class(name: Str) -> Customer {
   // A plan has no text of a teacher's own, so these numbers are what tell two classes' apart.
   _ = plan_class(desk.class, json.object().put("families_per_day", 40 + name.size).finish())
   _ = plan_student(desk, json.object().put("time_limit_ms", 987_654_320 + name.size).finish())
+
+  // The test copies this move, with each customer's ids in the address and in the body.
+  other = add_class(name, teacher)
+  leaver = "{other.path}/students/{new_student(other, "{name}'s newcomer")}"
+  expect teacher.patch(leaver, move_to(desk.class)).status() == 200
   Customer {
     people: [copy teacher, desk.tablet],
     staff: [logged_in("admin")],
@@ -152,6 +157,69 @@ test "a class that's handed over is closed to its old teacher, and open to its n
 
     expect desk.tablet.get("/students").status() == 401
     expect ann.post("{path}/tablets", `{"name":"Red","password":"ann's password"}`).status() == 404
+  })
+}
+
+test "only the admin moves a student between two teachers' classes" {
+  with_server(() => {
+    (anns, bos) = (new_desk("ann"), new_desk("bo"))
+    (ann, bo, address) = (copy anns.class.teacher, copy bos.class.teacher, student_path(anns))
+    moved = Desk { ..copy bos, student_id: anns.student_id }
+    expect post(anns, "a", "3+5", 7).status() == 200
+    report = ann.get("{address}/progress").body
+    expect anns.tablet.patch(address, move_to(bos.class)).status() == 401
+    for teacher in [ann, bo] {
+      for path in [copy address, student_path(moved)] {
+        expect teacher.patch(path, move_to(bos.class)).status() == 404
+      }
+    }
+
+    expect logged_in("admin").patch(address, move_to(bos.class)).status() == 200
+    expect bo.get("{student_path(moved)}/progress").body == report
+    expect post(moved, "b", "3+5", 8).status() == 200
+    for path in [address, student_path(moved)] {
+      expect ann.get("{path}/progress").status() == 404 and ann.get("{path}/plan").status() == 404
+      expect ann.patch(path, move_to(anns.class)).status() == 404
+      expect ann.delete(path).status() == 404
+    }
+
+    // Her old tablet works, but not for her, even to retry an answer that it had posted.
+    expect anns.tablet.get("/students").int_at("items.size") == 0
+    expect anns.tablet.get("/students/{anns.student_id}/next").status() == 404
+    for id in ["a", "c"] { expect post(anns, id, "3+5", 7).status() == 404 }
+  })
+}
+
+test "a move can't tell another teacher's class from one that doesn't exist, even if it's full" {
+  with_server(() => {
+    (anns, bos) = (new_desk("ann"), new_class("bo"))
+    run_sql("insert into student (class_id, name) select 2, 'Kit' from generate_series(1, 200)")
+    refusals = [move_to(bos), `{"class_id":999999}`].map(body => {
+      anns.class.teacher.patch(student_path(anns), body)
+    })
+
+    expect refusals[0].status() == 404 and refusals[0].body == refusals[1].body
+  })
+}
+
+// Ann's move is let in while the hand-over is held up, so only the lock's own check can refuse it.
+test "a move can't be saved after either of its classes has been handed over" {
+  is_old_class = each(false, true)
+  with_server(() => {
+    (desk, bo, admin) = (new_desk("ann"), new_teacher("bo"), logged_in("admin"))
+    other = add_class("ann", desk.class.teacher)
+    handed = if is_old_class { copy desk.class.path } else { copy other.path }
+    replies = race_to_write("class", i => {
+      wait(300ms * i)
+      if i > 0 {
+        return other.teacher.patch(student_path(desk), move_to(other))
+      }
+
+      admin.put("{handed}/teacher", json.object().put("teacher_id", bo.id).finish())
+    })
+
+    expect replies.map(reply => Int(reply.status())) == [200, 404, 404]
+    expect test_db.rows("select class_id from student") == [["1"]]
   })
 }
 

@@ -23,6 +23,9 @@ pub fn add_class(teacher_name: Str, teacher: TestClient) -> TestClass {
   TestClass { teacher_name, teacher, path: "/classes/{added.int_at("id")}" }
 }
 
+// The body that moves a student to this class.
+pub fn move_to(class: TestClass) -> Text { "\{\"class_id\":{class.path.trim_prefix("/classes/")}}" }
+
 pub fn new_student(class: TestClass, name: Str) -> Int {
   class.teacher.post("{class.path}/students", json.object().put("name", name).finish()).int_at("id")
 }

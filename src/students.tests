@@ -1,8 +1,8 @@
 import json
 import tasks
-import server/scenarios { Reply, TestClient, move_clock }
+import server/scenarios { Reply, TestClient, becomes_true, move_clock, wait }
 import server/test_db
-import ./answers { Desk, post }
+import ./answers { Desk, desk_in, post }
 import ./main { expect_one_winner, race_to_write, run_sql, with_server }
 import ./planning { new_room, plan_class, plan_student, student_path, student_reply }
 import ./questions { drilled, fact_by_fact, recall_family }
@@ -275,5 +275,124 @@ test "deleting the old class leaves a student who has moved alone" {
     expect quick_days(school.zoe_in_c) == `["2027-03-01"]`
     expect post(school.zoe_in_c, "b", "5+3", 8, took_ms: 4001).text_at("outcome") == "slow"
     expect test_db.rows("select id from answer order by id") == [["a"], ["b"]]
+  })
+}
+
+fn statuses(replies: [Reply]) -> List<Int> { replies.map(reply => Int(reply.status())) }
+
+// The two who move come from different classes, so only 2C's lock can make them take turns.
+test "of two students who are moved and one who's added at once, one gets the last place" {
+  with_server(() => {
+    school = two_classes()
+    add_to_c(199)
+    movers = [copy school.zoe, desk_in(add_class("ann", school.ann))]
+    replies = race_to_write("student", i => {
+      if i < 2 { return change(movers[i], `{"name":"Winner","class_id":2}`) }
+      wait(300ms)
+      school.ann.post("{school.c.path}/students", `{"name":"Winner"}`)
+    })
+
+    expect_one_winner(replies, 200, "too_many_students")
+    expect names(school.c).size == 200
+    expect test_db.rows("select class_id from student where name = 'Winner'") == [["2"]]
+  })
+}
+
+test "a student who's sent to three classes at once ends up in one of them" {
+  with_server(() => {
+    school = two_classes()
+    classes = [copy school.c, add_class("ann", school.ann), add_class("ann", school.ann)]
+    replies = race_to_write("student", i => change(school.zoe, move_to(classes[i])))
+    expect statuses(replies).sorted() == [200, 404, 404] and names(school.b) == ["Max"]
+    for i, class in classes {
+      expect names(class).size == if replies[i].status() == 200 { 1 } else { 0 }
+    }
+  })
+}
+
+test "two classes can swap students at once" {
+  with_server(() => {
+    school = two_classes()
+    school.move_zoe()
+    replies = simulate(only: [], () => {
+      tasks.map_index(2, i => change([school.max, school.zoe_in_c][i], [to_c, to_b][i]))
+    })
+
+    expect statuses(replies) == [200, 200]
+    expect names(school.b) == ["Zoe"] and names(school.c) == ["Max"]
+  })
+}
+
+// The first answer holds Zoe's lock, so the move waits for it, and the second answer for the move.
+test "an answer from the old class is saved before the move, by the old limit, or not at all" {
+  with_server(() => {
+    school = two_classes()
+    other = Desk { ..copy school.zoe, tablet: new_tablet(school.b).client }
+    replies = race_to_write("answer", i => {
+      wait(300ms * i)
+      match i {
+        0 => post(school.zoe, "held up", "3+5", 8, took_ms: 5000)
+        1 => {
+          moved = change(school.zoe, to_c)
+          expect test_db.rows("select id from answer") == [["held up"]]
+          moved
+        }
+        else => post(other, "too late", "3+5", 8)
+      }
+    })
+
+    expect statuses(replies) == [200, 200, 404] and replies[0].text_at("outcome") == "slow"
+    expect test_db.rows("select id from answer") == [["held up"]]
+    expect school.ann.get("{school.c.path}/progress").json_at("items.0.shaky") == "[[3,5,8]]"
+  })
+}
+
+test "a move and the deleting of either class take turns" {
+  // Which class is deleted, whether that comes first, and the class that Zoe is left in.
+  (deleted, is_first, left_in): (Int, Bool, Text?) =
+    each((1, false, some("2")), (1, true, none), (2, false, none), (2, true, some("1")))
+  with_server(() => {
+    school = two_classes()
+    _ = post(school.zoe, "a", "3+5", 8)
+    replies = race_to_write(if is_first { "class" } else { "student" }, i => {
+      wait(300ms * i)
+      if i == (if is_first { 0 } else { 1 }) { return school.ann.delete("/classes/{deleted}") }
+      change(school.zoe, to_c)
+    })
+
+    expect statuses(replies) == if is_first { [204, 404, 404] } else { [200, 204, 404] }
+    found = test_db.rows("select class_id from student join answer on student_id = student.id")
+    expect found == if left_in is none { [] } else { [[left_in]] }
+  })
+}
+
+test "a student's class and name change together, whatever fails" {
+  set_time_limit(5m)
+  with_server(() => {
+    school = two_classes()
+    _ = post(school.zoe, "a", "3+5", 7)
+    before = fact_by_fact(school.zoe)
+    moved = simulate(() => change(school.zoe, `{"name":"Zoe C","class_id":2}`))
+    expect becomes_true(2m, () => school.ann.get("/classes").end is :status(200))
+    is_in_c = names(school.c) == ["Zoe C"]
+    if moved.end is :status(200) { expect is_in_c }
+    if is_in_c {
+      expect names(school.b) == ["Max"]
+      expect fact_by_fact(school.zoe_in_c) == before.replace("Zoe", "Zoe C")
+    } else {
+      expect names(school.c).is_empty() and fact_by_fact(school.zoe) == before
+    }
+  })
+}
+
+test "a move that repeats its idempotency key gets the first reply, and isn't made again" {
+  with_server(() => {
+    school = two_classes()
+    keyed = school.ann.with_header("idempotency-key", "6f1c2b9e-move-zoe")
+    first = keyed.patch(student_path(school.zoe), to_c)
+    expect first.status() == 200 and keyed.patch(student_path(school.zoe), to_c).body == first.body
+    expect change(school.zoe_in_c, to_b).status() == 200
+    expect keyed.patch(student_path(school.zoe), to_c).body == first.body
+    expect names(school.b) == ["Max", "Zoe"]
   })
 }

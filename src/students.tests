@@ -6,7 +6,7 @@ import ./answers { Desk, desk_in, post }
 import ./main { expect_one_winner, race_to_write, run_sql, with_server }
 import ./planning { new_room, plan_class, plan_student, student_path, student_reply }
 import ./questions { drilled, fact_by_fact, recall_family }
-import ./tablets { new_tablet }
+import ./tablets { new_tablet, saved_progress }
 import ./teachers { logged_in, new_teacher }
 
 with scenarios
@@ -394,5 +394,52 @@ test "a move that repeats its idempotency key gets the first reply, and isn't ma
     expect change(school.zoe_in_c, to_b).status() == 200
     expect keyed.patch(student_path(school.zoe), to_c).body == first.body
     expect names(school.b) == ["Max", "Zoe"]
+  })
+}
+
+type Step = move | answer_at_once | answer_in_5s | answer_wrongly | next_day
+type Which = Int where 0 <= it <= 1
+
+// A step is for Max or Zoe, and uses 2B or 2C as the class to go to, or the one whose tablet posts.
+test "whatever moves they make, students are in one class each and keep their progress" (
+  steps: [(Step, Which, Which); 12],
+) {
+  set_time_limit(5m)
+  with_server(() => {
+    school = two_classes()
+    (classes, tablets) = ([school.b, school.c], [school.zoe.tablet, school.zoe_in_c.tablet])
+    var class_of = [0, 0]
+    for n, (step, student, chosen) in steps {
+      own = class_of[student]
+      desk = Desk { class: classes[own], tablet: tablets[chosen], student_id: student + 1 }
+      match step {
+        :move => {
+          before = (saved_progress(), fact_by_fact(desk))
+          expect change(desk, move_to(classes[chosen])).status() == 200
+          expect (saved_progress(), fact_by_fact(Desk { ..copy desk, class: classes[chosen] }))
+            == before
+          class_of[student] = chosen
+        }
+        :next_day => move_clock(24h)
+        else => {
+          (given, took_ms, outcome): (Int, Int, Str) = match step {
+            :answer_wrongly => (7, 900, "wrong")
+            :answer_in_5s => (8, 5000, ["slow", "quick"][own])
+            else => (8, 900, "quick")
+          }
+
+          reply = post(desk, "{n}", "4+4", given, took_ms)
+          if chosen == own {
+            expect reply.text_at("outcome") == outcome
+          } else {
+            expect reply.status() == 404
+          }
+        }
+      }
+
+      for i, name in ["Max", "Zoe"] {
+        expect classes.map(class => names(class).has(name)) == [class_of[i] == 0, class_of[i] == 1]
+      }
+    }
   })
 }

@@ -572,7 +572,7 @@ fn Model.expect_keys(self) {
   }
 }
 
-fn saved_progress() -> List<List<Text?>> {
+pub fn saved_progress() -> List<List<Text?>> {
   test_db.rows("select * from answer order by student_id, id")
     + test_db.rows("select * from card order by student_id, fact")
 }

@@ -1,6 +1,6 @@
 #!/usr/bin/env python3
-"""Runs the built server: thirty tablets drill at once, the largest class is downloaded and given
-the longest plans, and then the most keys that one teacher can add are ended."""
+"""Runs the built server: thirty tablets drill at once, the largest class is downloaded, given
+the longest plans and moved, and then the most keys that one teacher can add are ended."""
 import csv
 import http.client
 import io
@@ -142,9 +142,50 @@ def plan_class(teacher, path, students, key):
     assert [item["family"] for item in items] == saved["in_force"]["families"][:65]
 
 
+def move_class(teacher, home, away, students):
+    """Moves a full class out, and then back along with 60 others who want the same places."""
+    before = download(teacher, f"/classes/{home}", "?only=planned")
+    assert len(before) == 200
+
+    def move(student, old, new):
+        body = {"name": "é" * 100, "class_id": new}
+        try:
+            return call(teacher, "PATCH", f"/classes/{old}/students/{student}", body)["id"]
+        except Conflict as conflict:
+            assert conflict.args == ("too_many_students",), conflict
+            return None
+
+    def listed(class_id):
+        items = call(teacher, "GET", f"/classes/{class_id}/students")["items"]
+        return {student["id"] for student in items}
+
+    with ThreadPoolExecutor(30) as pool:
+
+        def move_all(moves):
+            return set(pool.map(lambda one: move(*one), moves)) - {None}
+
+        timed("200 moves", lambda: move_all((student, home, away) for student in students))
+        assert download(teacher, f"/classes/{away}", "?only=planned") == before
+        add = ("POST", f"/classes/{home}/students", {"name": "Kit"})
+        others = [call(teacher, *add)["id"] for _ in range(60)]
+        assert move_all((student, home, away) for student in others) == set()
+
+        # These go both ways at once. Each deadlock would cost a second.
+        pairs = zip(students, others)
+        swaps = [one for a, b in pairs for one in ((a, away, home), (b, home, away))]
+        moved = timed("60 swaps", lambda: move_all(swaps))
+        assert listed(away) == set(students) ^ moved and listed(home) == set(others) ^ moved
+        assert len(listed(away)) <= 200
+
+        move_all((student, away, home) for student in listed(away))
+        assert len(listed(home)) == 200 and len(listed(away)) == 60
+        assert listed(home) | listed(away) == {*students, *others}
+
+
 def run_class():
     teacher = call(None, "POST", "/login", {"name": "admin", "password": PASSWORD})["token"]
-    path = f"/classes/{fill_quota(teacher, '/classes', 'too_many_classes')[0]}"
+    home, away = fill_quota(teacher, "/classes", "too_many_classes")[:2]
+    path = f"/classes/{home}"
     students = fill_quota(teacher, f"{path}/students", "too_many_students")
     tablet = {"name": "Red", "password": PASSWORD}
     keys = [call(teacher, "POST", f"{path}/tablets", tablet)["key"] for _ in range(30)]
@@ -164,6 +205,7 @@ def run_class():
     report = timed("report", lambda: call(teacher, "GET", f"{path}/progress"))
     assert [len(student["mastered"]) for student in report["items"]] == [66] * 200
     plan_class(teacher, path, students, keys[0])
+    move_class(teacher, home, away, students)
     timed("delete", lambda: send(teacher, "DELETE", path))
 
 

@@ -54,10 +54,7 @@ data Changes { name: Name?, class_id: Int? }
 Changes is Json { null_is_none = false }
 
 fn change_student(teacher: Teacher, edit tx: Tx, id: Int, changes: Changes) -> Student {
-  if changes.name is none and changes.class_id is none {
-    fail error.bad_request("send a name, a class_id or both")
-  }
-
+  if changes.class_id is none { _ = error.check_field("name", changes.name, "is needed") }
   class = if changes.class_id is some(class_id) and class_id != teacher.classroom.id {
     move_student(teacher, edit tx, id, class_id)
   } else {

@@ -259,6 +259,8 @@ test "a change that's refused changes nothing, not even the name" {
       expect names(school.b) == ["Max", "Zoe"] and names(school.c).is_empty()
     }
 
+    expect change(school.zoe, "\{}").body == `{"error":"name: is needed","field":"name"}`
+
     // She isn't in 2C, so her address there can neither keep her nor fetch her.
     for body in [to_b, to_c] { expect change(school.zoe_in_c, body).status() == 404 }
   })

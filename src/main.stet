@@ -46,6 +46,14 @@ claim before cards.save_family(_, student, _, _) inside db.change {
   answers.add_answer(_, student, _, _) returned _ and cards.load(_, student.student) returned _
 }
 
+// A student is moved only between two classes that the caller has just locked, and only if the new
+// one was then found to have room.
+claim before access.Managing.send_student(from, _, _, to) inside db.change {
+  any access.Teacher.lock_class_and(_, _, _) returned locked {
+    locked == (from, to) and students.check_room(_, to) returned _
+  }
+}
+
 // No other code gets a table of answers or cards that it could write to.
 claim never uses access.Answering.answers except [answers.add_answer, answers.find_answer]
 claim never uses access.Answering.cards except [cards.save_family]

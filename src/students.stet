@@ -35,6 +35,11 @@ fn list_for_tablet(tablet: SignedIn<Text>) -> Roster {
 }
 
 fn check_room(edit tx: Tx, class: Managing) {
+  // With one more, the class that was counted has at most 200.
+  claim if succeeds {
+    any db.Tx.one<Int>(_, _) returned some(found) { found + 1 <= 200 }
+  }
+
   count = row.required(tx.one<Int>("select count(*) from {class.students()}"))
   if count >= max_students_per_class { fail error.conflict(code: "too_many_students") }
 }
@@ -42,6 +47,10 @@ fn check_room(edit tx: Tx, class: Managing) {
 data Named is Json { name: Name }
 
 fn add_student(teacher: Teacher, edit tx: Tx, new: Named) -> Created<Student> {
+  claim before db.Tx.execute_one<Student>(_, _) {
+    any access.Teacher.lock_class(_, _) returned locked { check_room(_, locked) returned _ }
+  }
+
   class = teacher.lock_class(edit tx)
   check_room(edit tx, class)
   Created(row.required(tx.execute_one<Student>("""

@@ -1,17 +1,21 @@
+import sql
 import tasks
 import server/db
-import server/scenarios { Reply, wait }
+import server/scenarios { TestClient, becomes_true, kill, start, wait }
 import server/test_db
-import ./answers { new_desk, post }
+import ./answers { Desk, new_desk, post }
 import ./main { with_server }
 import ./planning { student_path }
+import ./students { move_to, new_student }
+import ./teachers { logged_in }
 
 with scenarios
 
 // A statement takes none of a scene's time. So this stands for a history that's too long to go
 // through, by keeping every answer out of reach for ten seconds. slow/old_class.py has a real one.
-fn with_answers_held(call: concurrent fn() -> Reply) -> Reply {
-  (_, reply) = tasks.all(
+// The calls have to be answered within five.
+fn with_answers_held<R: Copy + Owned>(calls: concurrent fn() -> R) -> R {
+  (_, outcome) = tasks.all(
     () => with db.Pool = db.new_pool(), db.Db = test_db.of_scene() {
       db.transaction_no_retry(tx => {
         _ = tx.execute_and_count(db.unchecked("lock table answer"))
@@ -24,13 +28,13 @@ fn with_answers_held(call: concurrent fn() -> Reply) -> Reply {
     () => {
       wait(500ms)
       began = Clock.now()
-      answered = call()
+      answered = calls()
       expect Clock.now() - began < 5s
       answered
     },
   )
 
-  reply
+  outcome
 }
 
 test "a class or a student is deleted within 5 seconds, however long their answers take to erase" {
@@ -40,5 +44,133 @@ test "a class or a student is deleted within 5 seconds, however long their answe
     _ = post(desk, "a", "3+5", 8)
     path = if is_class { copy desk.class.path } else { student_path(desk) }
     expect with_answers_held(() => desk.class.teacher.delete(path)).status() == 204
+  })
+}
+
+type Step = answer | move | delete_student | delete_class
+type Child = Int where 0 <= it <= 2
+type Room = Int where 0 <= it <= 1
+
+// `room` is none once they've been deleted.
+data Pupil { id: Int, room: Room?, answer_ids: List<Text> = [] }
+
+// Two teachers' classes. The admin makes the changes, and each desk is there for its tablet.
+data School { admin: TestClient, desks: List<Desk>, is_deleted: List<Bool>, pupils: List<Pupil> }
+
+fn new_school() -> School {
+  desks: List<Desk> = [new_desk("ann"), new_desk("bo")]
+  pupils: List<Pupil> = [
+    Pupil { id: desks[0].student_id, room: 0 },
+    Pupil { id: desks[1].student_id, room: 1 },
+    Pupil { id: new_student(desks[0].class, "Zoe"), room: 0 },
+  ]
+  var school = School { admin: logged_in("admin"), desks, is_deleted: [false, false], pupils }
+  for child in 0..=2 { school.answer(child, "first") }
+  school
+}
+
+fn School.desk(self, pupil: Pupil, room: Room) -> Desk {
+  Desk { ..copy @desks[room], student_id: pupil.id }
+}
+
+fn School.answer(edit self, child: Child, id: Str) {
+  room = @pupils[child].room else return
+  expect post(@desk(@pupils[child], room), id, "3+5", 8).status() == 200
+  @pupils[child].answer_ids.push(id)
+}
+
+fn School.change(edit self, step: Step, child: Child, room: Room) {
+  own = @pupils[child].room
+  address = student_path(@desk(@pupils[child], own else room))
+  match step {
+    :answer => panic("that's a tablet's step")
+    :move => {
+      can_move = own is not none and not @is_deleted[room]
+      moved = @admin.patch(address, move_to(@desks[room].class))
+      expect moved.status() == if can_move { 200 } else { 404 }
+      if can_move { @pupils[child].room = room }
+    }
+    :delete_student => {
+      expect @admin.delete(address).status() == if own is none { 404 } else { 204 }
+      @pupils[child].room = none
+    }
+    :delete_class => {
+      deleted = @admin.delete(@desks[room].class.path)
+      expect deleted.status() == if @is_deleted[room] { 404 } else { 204 }
+      @is_deleted[room] = true
+      for edit pupil in @pupils {
+        if pupil.room == room { pupil.room = none }
+      }
+    }
+  }
+}
+
+// Each class lists and reaches just its own students, and one that's deleted has none.
+fn School.expect_reach(self) {
+  expect @admin.get("/classes").int_at("items.size") == @is_deleted.count(is_gone => not is_gone)
+  for room in 0..=1 {
+    (path, tablet) = (@desks[room].class.path, @desks[room].tablet)
+    lists = [@admin.get("{path}/students"), @admin.get("{path}/progress"), tablet.get("/students")]
+    if @is_deleted[room] {
+      expect lists.map(list => Int(list.status())) == [404, 404, 401]
+      continue
+    }
+
+    size = @pupils.count(pupil => pupil.room == room)
+    expect lists.all(list => list.int_at("items.size") == size)
+    for pupil in @pupils.filter(pupil => pupil.room != room) {
+      desk = @desk(pupil, room)
+      for refused in [
+        @admin.get("{student_path(desk)}/progress"),
+        @admin.put("{student_path(desk)}/plan", "\{}"),
+        tablet.get("/students/{pupil.id}/next"),
+        post(desk, "first", "3+5", 8),
+      ] {
+        expect refused.status() == 404
+      }
+    }
+  }
+}
+
+fn saved(query: Sql) -> List<Text> {
+  test_db.rows(query).map(row => copy (row[0] else "null")).sorted()
+}
+
+// The database has all that belongs to the students who are left, and nothing of the others.
+fn School.is_erased(self) -> Bool {
+  left = @pupils.filter(pupil => pupil.room is not none)
+  ids = left.map(pupil => "{pupil.id}")
+  answers = left.flat_map(pupil => pupil.answer_ids.map(id => "{pupil.id} {id}"))
+  saved("select student_id || ' ' || id from answer") == answers.sorted()
+    and saved("select distinct student_id from card") == ids
+    and saved("select id from student") == ids
+}
+
+// With true, the server is killed before it can have erased anything for that step.
+test "no change waits for a history, and in the end just the deleted students' answers are gone" (
+  steps: [(Step, Child, Room, Bool); 5],
+) {
+  set_time_limit(10m)
+  with_server(() => {
+    var school = new_school()
+    for n, (step, child, room, is_killed) in steps {
+      if step is :answer {
+        school.answer(child, "{n}")
+        continue
+      }
+
+      school = with_answers_held(() => {
+        var changed = copy school
+        changed.change(step, child, room)
+        changed.expect_reach()
+        if is_killed { kill() }
+        changed
+      })
+
+      if is_killed { start([]) }
+    }
+
+    expect becomes_true(2m, () => school.is_erased())
+    school.expect_reach()
   })
 }

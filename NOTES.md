@@ -17,6 +17,7 @@ None.
 11. Setting or clearing a plan never changes what a student has mastered, what's shaky, or when a family is due.
 12. A move to another class never changes what a student has mastered, what's shaky, or when a family is due.
 13. A student is always in exactly one class, and no class has more than 200.
+14. A deleted class or student never comes back, and deleting them loses nobody else's answers, including those of a student who has moved out.
 
 ## Other rules
 - Each class has its own time limit, 3 seconds unless its teacher changes it. A student's own limit takes its place, even if it's shorter. An answer is judged once, by the limit of the moment, so a new limit neither gives nor takes away mastery.
@@ -49,7 +50,8 @@ None.
 - Handing a class to the teacher who already has it ends no keys, and nor does a hand-over that fails.
 - A reset with no body, `{}` or an `end_tablets` of false is an ordinary one. Any other value than true or false, including null, gets 400 and resets nothing. So does an unknown field, or a body that isn't a JSON object.
 - In data from before hand-overs ended keys, the first start ends each key whose adder is neither the class's teacher nor the admin. An older build then won't start on that database.
-- Deleting a class or a student deletes their answers and plans for good, but not those of a student who has moved out. A class can be renamed and handed over, and keeps its plans.
+- Deleting a class or a student gives 204 within 5 seconds, whatever their history, and holds up no other class's answer for over 2. From that reply on, every route treats them as gone, and they count toward no limit.
+- A class can be renamed and handed over, and keeps its plans.
 - By rule 7, a teacher can move a student only between their own classes. Another teacher's class gets 404 even if it's full, so a move between two teachers takes the admin.
 - A move to a full class gets 409, but a student who isn't in the address's class gets 404 first. So does a move that's sent again, unless it repeats an `idempotency-key`. A `class_id` that's a whole number but no class's, such as 0, gets 404. A change that fails doesn't rename the student either.
 - A `class_id` of the student's own class moves nothing and gets 200, even if that's full. A `name` that comes with it still applies.

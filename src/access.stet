@@ -193,6 +193,22 @@ pub fn Managing.send_student(self, edit tx: Tx, id: Int, to: Managing) {
   tx.must_change("update {leaving} set class_id = {to.classroom.id} where id = {id}")
 }
 
+// Takes one student out of the class, or with no id, all of them, and returns their ids. It waits
+// for any answers that are being saved. Routes only reach students through a class, so they're
+// gone.
+pub fn Managing.drop_students(self, edit tx: Tx, id: Int?) -> List<Int> {
+  leaving =
+    Students.rows().restrict_to("class_id = {@classroom.id}", after_write: "class_id is null")
+  tx.execute_all<Int>(
+    "update {leaving} set class_id = null where id = coalesce({id}, id) returning id"
+  )
+}
+
+// They're waiting to be erased.
+pub fn deleted_students() -> sql.Writable<Students, sql.Everyone> {
+  Students.rows().where("class_id is null")
+}
+
 pub type Cards {}
 
 Cards is tables.OfParent {
@@ -208,6 +224,10 @@ Answers is tables.OfParent {
   name = "answer"
   parent_column = "student_id"
   outlives = ["fact"]  // It names a fact, and not a row of card.
+}
+
+pub fn answers_of_deleted_student(id: Int) -> sql.Writable<Answers> {
+  Answers.under(deleted_students().as_parents()).writable().under_parent(id)
 }
 
 // A student who was found in the caller's class. Their progress can't be reached without one, so a

@@ -216,7 +216,8 @@ test "a student's answers are deleted with them" {
     desk = new_desk("ann")
     _ = post(desk, "a", "3+5", 8)
     expect desk.class.teacher.delete("{desk.class.path}/students/{desk.student_id}").status() == 204
-    expect saved_answers() == 0 and post(desk, "b", "3+5", 8).status() == 404
+    expect post(desk, "b", "3+5", 8).status() == 404
+    expect becomes_true(1m, () => saved_answers() == 0)
   })
 }
 
@@ -225,6 +226,7 @@ test "deleting a class deletes its students' answers and cards, and no others" {
     (anns, bos) = (new_desk("ann"), new_desk("bo"))
     _ = (post(anns, "a", "3+5", 8), post(bos, "a", "4+4", 8))
     expect anns.class.teacher.delete(anns.class.path).status() == 204
+    expect becomes_true(1m, () => test_db.rows("select id from student").size == 1)
     expect test_db.rows("select fact from answer") == [["4+4"]]
     expect test_db.rows("select fact from card order by fact") == [["4+4"], ["8-4"]]
   })

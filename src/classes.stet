@@ -10,6 +10,7 @@ import server/row
 import server/row_ids { Id }
 import server/verbs { Verbs }
 import ./access { Classes, Teacher }
+import ./erasing
 import ./plan { TimeLimit }
 
 pub fn add_routes(edit router: http.Router<Text>) {
@@ -57,6 +58,7 @@ fn change_class(teacher: Teacher, edit tx: Tx, patch: http.Patch<Choices>) -> Cl
 fn delete_class(teacher: Teacher, edit tx: Tx) {
   managing = teacher.lock_class(edit tx)
   managing.revoke_all_keys(edit tx)
+  _ = erasing.delete_students(edit tx, managing)
   tx.must_change("delete from {managing.class()}")
 }
 

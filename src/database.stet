@@ -124,5 +124,8 @@ pub Migrations is db.Schema {
           add column time_limit_ms bigint check (time_limit_ms > 0)
         """,
     ),
+    // A row with no class is what's left of a deleted student, until erasing.stet gets to it.
+    db.step("allow_deleted_student", "alter table student alter column class_id drop not null"),
+    db_rules.on_update("deleted_student_stays_deleted", "student", "old.class_id is not null"),
   ]
 }

@@ -1,13 +1,15 @@
+import error
 import sql
 import tasks
 import server/db
 import server/scenarios { TestClient, becomes_true, kill, start, wait }
 import server/test_db
-import ./answers { Desk, new_desk, post }
-import ./main { with_server }
+import ./answers { Desk, desk_in, new_desk, post }
+import ./main { race_to_write, run_sql, with_server }
 import ./planning { student_path }
-import ./students { move_to, new_student }
-import ./teachers { logged_in }
+import ./questions { fact_by_fact }
+import ./students { add_class, move_to, new_student }
+import ./teachers { logged_in, new_teacher }
 
 with scenarios
 
@@ -37,6 +39,10 @@ fn with_answers_held<R: Copy + Owned>(calls: concurrent fn() -> R) -> R {
   outcome
 }
 
+fn saved(query: Sql) -> List<Text> {
+  test_db.rows(query).map(row => copy (row[0] else "null")).sorted()
+}
+
 test "a class or a student is deleted within 5 seconds, however long their answers take to erase" {
   is_class = each(true, false)
   with_server(() => {
@@ -44,6 +50,87 @@ test "a class or a student is deleted within 5 seconds, however long their answe
     _ = post(desk, "a", "3+5", 8)
     path = if is_class { copy desk.class.path } else { student_path(desk) }
     expect with_answers_held(() => desk.class.teacher.delete(path)).status() == 204
+  })
+}
+
+test "a deleted class stays gone after a kill, and a student who moved out loses nothing" {
+  set_time_limit(5m)
+  with_server(() => {
+    (admin, ann, bos) = (logged_in("admin"), new_teacher("ann"), new_desk("bo"))
+    zoe = desk_in(add_class("ann", ann.client))
+    max = Desk { ..copy zoe, student_id: new_student(zoe.class, "Max") }
+    moved = Desk { ..copy bos, student_id: max.student_id }
+    _ = (post(zoe, "Zoe's", "3+5", 8), post(max, "Max's", "3+5", 7))
+    before = fact_by_fact(max)
+    expect admin.patch(student_path(max), move_to(bos.class)).status() == 200
+    with_answers_held(() => {
+      expect ann.client.delete(zoe.class.path).status() == 204
+      expect admin.delete("/teachers/{ann.id}").status() == 204
+      kill()
+    })
+
+    expect saved("select id from answer") == ["Max's", "Zoe's"]
+    start([])
+    expect admin.get("{zoe.class.path}/students").status() == 404
+    expect admin.get("{student_path(zoe)}/progress").status() == 404
+    expect becomes_true(1m, () => saved("select id from answer") == ["Max's"])
+    expect fact_by_fact(moved) == before
+  })
+}
+
+test "a class is erased if it's deleted, and is otherwise whole, whatever fails" {
+  set_time_limit(5m)
+  with_server(() => {
+    desk = new_desk("ann")
+    _ = post(desk, "a", "3+5", 8)
+    deleted = simulate(() => desk.class.teacher.delete(desk.class.path))
+    expect becomes_true(2m, () => desk.class.teacher.get("/classes").end is :status(200))
+    if desk.class.teacher.get("/classes").int_at("items.size") == 0 {
+      expect becomes_true(2m, () => saved("select id from student").is_empty())
+      expect saved("select id from answer").is_empty()
+    } else {
+      expect deleted.end is not :status(204)
+      expect post(desk, "b", "3+5", 8).status() == 200
+      expect saved("select id from answer") == ["a", "b"]
+    }
+  })
+}
+
+test "an answer that meets its student's deletion is erased with the rest, or refused" {
+  with_server(() => {
+    desk = new_desk("ann")
+    replies = race_to_write("answer", i => {
+      wait(300ms * i)
+      if i == 1 {
+        desk.class.teacher.delete(student_path(desk))
+      } else {
+        post(desk, "{i}", "3+5", 8)
+      }
+    })
+
+    expect replies.map(reply => Int(reply.status())) == [200, 204, 404]
+    expect becomes_true(1m, () => saved("select id from answer").is_empty())
+  })
+}
+
+test "a history of many days is erased" {
+  with_server(() => {
+    desk = new_desk("ann")
+    run_sql("""
+      insert into answer
+      select 1, n::text, '0+0', 0, 900, 3000, date '2027-03-01' - n % 20
+      from generate_series(1, 100) n
+      """)
+    expect desk.class.teacher.delete(student_path(desk)).status() == 204
+    expect becomes_true(1m, () => saved("select count(*) from answer") == ["0"])
+  })
+}
+
+test "Postgres refuses to put a deleted student back in a class" {
+  with_server(() => {
+    _ = new_desk("ann")
+    run_sql("update student set class_id = null")
+    expect run_sql("update student set class_id = 1") fails error.Error { status: 500, .. }
   })
 }
 
@@ -130,10 +217,6 @@ fn School.expect_reach(self) {
       }
     }
   }
-}
-
-fn saved(query: Sql) -> List<Text> {
-  test_db.rows(query).map(row => copy (row[0] else "null")).sorted()
 }
 
 // The database has all that belongs to the students who are left, and nothing of the others.

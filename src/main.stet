@@ -18,6 +18,7 @@ import ./calendar
 import ./cards
 import ./classes
 import ./database
+import ./erasing
 import ./mastery_rule
 import ./planning
 import ./questions
@@ -58,6 +59,9 @@ claim before access.Managing.send_student(from, _, _, to) inside db.change {
 claim never uses access.Answering.answers except [answers.add_answer, answers.find_answer]
 claim never uses access.Answering.cards except [cards.save_family]
 
+// No other code takes a student out of their class, since that could leave them unerased.
+claim never uses access.Managing.drop_students except [erasing.delete_students]
+
 fn add_routes(edit router: http.Router<Text>) {
   teachers.add_routes(edit router)
   classes.add_routes(edit router)
@@ -67,6 +71,7 @@ fn add_routes(edit router: http.Router<Text>) {
   questions.add_routes(edit router)
   answers.add_routes(edit router)
   reports.add_routes(edit router)
+  router.background(erasing.run)
   router.health("/healthz", () => true)
 }
 

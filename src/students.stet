@@ -9,6 +9,7 @@ import server/row_ids { Id }
 import server/verbs { Verbs }
 import ./access { Classroom, Managing, Students, Teacher }
 import ./classes { Name }
+import ./erasing
 
 pub fn add_routes(edit router: http.Router<Text>) {
   router.query("GET /classes/:class_id/students", list_students)
@@ -88,6 +89,6 @@ fn move_student(teacher: Teacher, edit tx: Tx, id: Int, class_id: Int) -> Managi
 }
 
 fn remove_student(teacher: Teacher, edit tx: Tx, id: Int) {
-  students = teacher.lock_class(edit tx).students()
-  tx.must_change("delete from {students} where id = {id}")
+  class = teacher.lock_class(edit tx)
+  if erasing.delete_students(edit tx, class, id) == 0 { fail error.not_found() }
 }

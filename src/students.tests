@@ -363,8 +363,10 @@ test "a move and the deleting of either class take turns" {
     })
 
     expect statuses(replies) == if is_first { [204, 404, 404] } else { [200, 204, 404] }
-    found = test_db.rows("select class_id from student join answer on student_id = student.id")
-    expect found == if left_in is none { [] } else { [[left_in]] }
+    expect becomes_true(1m, () => {
+      found = test_db.rows("select class_id from student join answer on student_id = student.id")
+      found == if left_in is none { [] } else { [[left_in]] }
+    })
   })
 }
 

@@ -4,7 +4,7 @@ import ./main { expect_one_winner, race_to_write, with_server }
 
 with scenarios
 
-fn try_login(name: Str, password: Str) -> Reply {
+pub fn try_login(name: Str, password: Str) -> Reply {
   anonymous().post("/login", json.object().put("name", name).put("password", password).finish())
 }
 

@@ -18,6 +18,7 @@ None.
 12. A move to another class never changes what a student has mastered, what's shaky, or when a family is due.
 13. A student is always in exactly one class, and no class has more than 200.
 14. A deleted class or student never comes back, and deleting them loses nobody else's answers, including those of a student who has moved out.
+15. Once `reset-admin` has succeeded, that admin's earlier password and sessions are refused.
 
 ## Other rules
 - Each class has its own time limit, 3 seconds unless its teacher changes it. A student's own limit takes its place, even if it's shorter. An answer is judged once, by the limit of the moment, so a new limit neither gives nor takes away mastery.
@@ -57,6 +58,7 @@ None.
 - A `class_id` of the student's own class moves nothing and gets 200, even if that's full. A `name` that comes with it still applies.
 - A student's answers move with them, as they were judged. So the families that they answered today use places in the new class's daily number, and an answer's `id` stays used.
 - Once a move has been answered, the old class's tablets get 404 for that student, even for a retry. An answer that was on its way is either saved first, by the old limit, or gets 404.
+- `reset-admin` finds its admin as a login does, ignoring case. It ends their sessions even if ADMIN_PASSWORD is the password that they already have. It exits with 2 for a bad name, password or argument, and with 1 if the database fails.
 - A teacher who still has a class can't be removed. An invitation's code lasts a week.
 - No two teachers have the same name, ignoring case. Adding a second gets 409, even if the first hasn't joined or has been reset. So a code that's lost or has expired is replaced by a reset.
 - A teacher can add classes until they have 200, a class has at most 200 students and 200 tablets, and a student at most 10,000 answers a day. More gets 409.

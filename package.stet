@@ -9,3 +9,6 @@ limits src/main.stet
   only src/access may use server/tables
   nobody may use db.unchecked
   only src/access may use api_keys_sql.device_key_rights, api_keys_sql.revoke_device_keys
+
+  // No route may act on an account without its caller's permission.
+  only src/admin may use members.allowed_by_app

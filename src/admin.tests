@@ -92,6 +92,12 @@ test "a change of password or a login that meets reset-admin doesn't outlast it"
   })
 }
 
+// Its first start adds the second admin. A scene's `start` stops it along with the first server.
+fn start_second_server() {
+  _ = start_command("PORT=9000 ADMIN_NAME=head ADMIN_PASSWORD='the second secret'")
+  wait_for(10s, () => anonymous().with_port(9000).get("/healthz").end is :status(200))
+}
+
 type Step = log_in | change_password | restart | reset | reset_to_same
 type Which = Int where 0 <= it <= 1
 
@@ -115,9 +121,7 @@ test "whatever two admins have done, just their latest passwords and sessions wo
 ) {
   set_time_limit(5m)
   with_server(() => {
-    _ = start_command("PORT=9000 ADMIN_NAME=head ADMIN_PASSWORD='the second secret'")
-    wait_for(10s, () => try_login("head", "the second secret").status() == 200)
-    wait_for(10s, () => anonymous().with_port(9000).get("/healthz").end is :status(200))
+    start_second_server()
     var admins = [
       Admin { name: "admin", password: "admin's password" },
       Admin { name: "head", password: "the second secret" },
@@ -136,6 +140,7 @@ test "whatever two admins have done, just their latest passwords and sessions wo
         }
         :restart => {
           start(["ADMIN_NAME={admin.name}", "ADMIN_PASSWORD={fresh}"])
+          start_second_server()
           expect try_login(admin.name, fresh).status() == 401
         }
         :reset | :reset_to_same => {

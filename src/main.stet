@@ -13,6 +13,7 @@ import server/members
 import server/session
 import server/session_sql
 import ./access
+import ./admin
 import ./answers
 import ./calendar
 import ./cards
@@ -75,8 +76,21 @@ fn add_routes(edit router: http.Router<Text>) {
   router.health("/healthz", () => true)
 }
 
-fn main() {
+fn main() -> u8 {
   system.private_file_modes()
+  match Env.args() {
+    [] => serve()
+    ["reset-admin"] => admin.reset()
+    else => {
+      Log.line("give no arguments to serve, or just reset-admin")
+      return 2
+    }
+  }
+
+  0
+}
+
+fn serve() {
   host = settings.host("HOST") else "127.0.0.1"
   port = settings.port("PORT") else 8080
   school_zone = calendar.zone_from_settings()

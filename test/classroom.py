@@ -1,6 +1,7 @@
 #!/usr/bin/env python3
 """Runs the built server: thirty tablets drill at once, the largest class is downloaded, given
-the longest plans and moved, and then the most keys that one teacher can add are ended."""
+the longest plans and moved, the most keys that one teacher can add are ended, and the admin is
+reset."""
 import csv
 import http.client
 import io
@@ -44,7 +45,7 @@ class Conflict(Exception):
     pass
 
 
-def send(token, method, path, body=None):
+def ask(token, method, path, body=None):
     headers = {"content-type": "application/json"}
     if token:
         headers["authorization"] = f"Bearer {token}"
@@ -52,12 +53,16 @@ def send(token, method, path, body=None):
     try:
         connection.request(method, path, None if body is None else json.dumps(body), headers)
         reply = connection.getresponse()
-        text = reply.read().decode("utf-8-sig")
+        return reply.status, reply.read().decode("utf-8-sig")
     finally:
         connection.close()
-    if reply.status == 409:
+
+
+def send(token, method, path, body=None):
+    status, text = ask(token, method, path, body)
+    if status == 409:
         raise Conflict(json.loads(text)["code"])
-    assert reply.status < 300, (method, path, reply.status, text)
+    assert status < 300, (method, path, status, text)
     return text
 
 
@@ -228,11 +233,27 @@ def end_keys():
         assert call(admin["token"], "GET", f"/classes/{class_id}/tablets")["items"] == []
 
 
+def reset_admin(program, settings):
+    token = call(None, "POST", "/login", {"name": "admin", "password": PASSWORD})["token"]
+    longest = " é" * 1365 + " "  # 4,096 bytes
+    command = [*program, "reset-admin"]
+    subprocess.run(command, env={**settings, "ADMIN_PASSWORD": longest}, check=True, timeout=60)
+    assert ask(token, "GET", "/classes")[0] == 401
+    assert ask(None, "POST", "/login", {"name": "admin", "password": PASSWORD})[0] == 401
+    call(None, "POST", "/login", {"name": "admin", "password": longest})
+
+
 def main():
     program, settings = [os.environ["PROGRAM"]], {**os.environ, **SETTINGS}
     on_mars = {**settings, "SCHOOL_TIME_ZONE": "Mars"}
     refused = subprocess.run(program, env=on_mars, capture_output=True, timeout=60)
     assert refused.returncode == 2 and b"SCHOOL_TIME_ZONE" in refused.stderr, refused
+
+    # There's no admin before the first start, and being told so doesn't create any tables.
+    early = subprocess.run([*program, "reset-admin"], env=settings, capture_output=True, timeout=60)
+    assert early.returncode == 2 and b"no admin has that name" in early.stderr, early
+    tables = ["psql", "-Atc", "select count(*) from pg_stat_user_tables", settings["DATABASE_URL"]]
+    assert subprocess.check_output(tables) == b"0\n"
 
     with open("server.log", "w") as log:
         server = subprocess.Popen(program, env=settings, stdout=log, stderr=log)
@@ -240,6 +261,7 @@ def main():
             wait_until_up(server)
             run_class()
             end_keys()
+            reset_admin(program, settings)
         finally:
             server.terminate()
             server.wait()

@@ -1,9 +1,10 @@
 import tasks
-import server/scenarios { Reply }
+import server/scenarios { Reply, move_clock }
 import ./answers { Desk, new_desk, post, skip_to }
 import ./facts { fact }
 import ./main { with_server }
 import ./planning { new_room, plan_class, plan_student, student_path }
+import ./students { new_student }
 import ./tablets { new_tablet }
 
 with scenarios
@@ -189,5 +190,56 @@ test "a student's own plan changes only their drill" {
     _ = plan_student(room.max, `{"families_per_day":3}`)
     expect drilled(room.zoe) == "[0,0,0] [1,1,2]"
     expect drilled(room.max) == "[0,10,10] [1,9,10] [2,8,10]"
+  })
+}
+
+const two_a_day_within_3 = `{"topics":["within 3"],"families_per_day":2}`
+
+// From Monday to Wednesday, each quickly answers all of [0,0,0], [0,1,1] and [0,2,2].
+fn master_three_families(desks: [Desk], skips_the_last: Desk? = none) {
+  for day in ["Monday", "Tuesday", "Wednesday"] {
+    for desk in desks {
+      for sum in ["0+0", "0+1", "0+2"] {
+        is_skipped =
+          day == "Wednesday" and sum == "0+2" and desk.student_id == skips_the_last?.student_id
+        if not is_skipped { recall_family(desk, day, sum) }
+      }
+    }
+
+    move_clock(24h)
+  }
+}
+
+test "a student who has mastered all that they've started gets a new family in the last place" {
+  with_server(() => {
+    room = new_room()
+    _ = plan_class(room.class, two_a_day_within_3)
+    master_three_families([room.zoe])
+    move_clock(24h)
+    expect drilled(room.zoe) == "[0,0,0] [1,1,2]"
+    recall_family(room.zoe, "Friday", "0+0")
+    expect drilled(room.zoe) == "[1,1,2]"
+    recall_family(room.zoe, "Friday", "1+1")
+    expect drilled(room.zoe) == ""
+    move_clock(24h)
+    expect drilled(room.zoe) == "[0,1,1] [0,2,2]"
+  })
+}
+
+test "a review keeps the last place if it's shaky, or if something isn't mastered yet" {
+  with_server(() => {
+    room = new_room()
+    _ = plan_class(room.class, two_a_day_within_3)
+    (sam, ivy) = (
+      Desk { ..copy room.max, student_id: new_student(room.class, "Sam") },
+      Desk { ..copy room.max, student_id: new_student(room.class, "Ivy") },
+    )
+    master_three_families([sam, room.max, ivy], skips_the_last: ivy)
+    _ = post(sam, "a", "0+2", 9)
+    _ = (post(room.max, "a", "0+0", 9), post(room.max, "b", "0+1", 9))
+    move_clock(24h)
+    expect drilled(sam) == "[0,2,2] [1,1,2]"
+    expect drilled(room.max) == "[0,0,0] [0,1,1]"
+    expect drilled(ivy) == "[0,2,2] [0,0,0]"
   })
 }

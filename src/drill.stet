@@ -28,6 +28,20 @@ pub fn families_for(
       <= max(daily.per_day, daily.used_by.size)
   }
 
+  // Reviews can't stop a student's learning. Once they've mastered all that they've started, only
+  // shaky families and those answered today can keep a new one out.
+  claim if places is some(daily) and has_caught_up(student, planned) and has_new(student, ready) {
+    has_new(student, result)
+      or every family in result { student.is_shaky(family) or daily.used_by.has(family) }
+  }
+
+  // A shaky family never gives up its place.
+  claim if places is some(daily) {
+    every family in those_that_fit(ready, daily) {
+      if student.is_shaky(family) { result.has(family) }
+    }
+  }
+
   // However low the number, a planned family that was missed today can be put right.
   claim every family in planned {
     if places is some(daily) and daily.used_by.has(family) and student.is_due(family, today) {
@@ -37,6 +51,14 @@ pub fn families_for(
 
   families = ready_families(student, planned, today)
   if places is some(daily) { those_that_fit(families, daily) } else { families }
+}
+
+spec fn has_caught_up(student: Progress, planned: [Family]) -> Bool {
+  every family in planned { if student.has_started(family) { student.has_mastered_family(family) } }
+}
+
+spec fn has_new(student: Progress, families: [Family]) -> Bool {
+  any family in families { not student.has_started(family) }
 }
 
 fn those_that_fit(ready: [Family], places: Places) -> List<Family> {

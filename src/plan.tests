@@ -79,7 +79,15 @@ fn Pupil.drill(self, class: Chosen, today: Int) -> List<Family> {
 
   per_day = (@chosen.per_day else class.per_day) else return drill
   others = drill.filter(family => not @answered_today.has(family))
-  fitting = others.first_items(max(per_day - @answered_today.size, 0))
+  var fitting = copy others.first_items(max(per_day - @answered_today.size, 0))
+  if planned.all(family => @known.has_mastered_family(family) or not @known.has_started(family))
+      and drill.first_where(family => not @known.has_started(family)) is some(first_new)
+      and not fitting.has(first_new)
+      and fitting.last() is some(review)
+      and not @known.is_shaky(review) {
+    fitting[fitting.size - 1] = first_new
+  }
+
   drill.filter(family => @answered_today.has(family) or fitting.has(family))
 }
 
@@ -98,13 +106,34 @@ fn Pupil.fact_by_fact(self) -> Text {
   @desk.class.teacher.get("{student_path(@desk)}/progress").body
 }
 
-test "drills follow the plans, and plans leave progress alone" (steps: [Step; 14]) {
+// Max starts with five families mastered and due, since 14 steps are too few to get there.
+fn Pupil.master_five(edit self, edit today: Int) {
+  for day in 0..5 {
+    if day < 3 {
+      for sum in ["0+0", "0+1", "0+2", "1+1", "2+2"] {
+        for asked in fact(sum).family().facts() { @answer(-1 - day, asked, :quick, today) }
+      }
+    }
+
+    move_clock(24h)
+    today += 1
+  }
+
+  @answered_today.clear()
+}
+
+test "drills follow the plans, and plans leave progress alone" (
+  first_per_day: Few?,
+  steps: [Step; 14],
+) {
   set_time_limit(5m)
   with_server(() => {
     room = new_room()
     var pupils = [Pupil { desk: room.max }, Pupil { desk: room.zoe }]
-    var class = Chosen { lessons: none, per_day: none }
+    var class = Chosen { lessons: none, per_day: first_per_day }
+    _ = plan_class(room.class, class.body())
     var today = Int((Date.of(2027, 3, 1) else panic("it's a date")).day_number())
+    pupils[0].master_five(edit today)
     for n, step in steps {
       before = pupils.map(pupil => pupil.fact_by_fact())
       match step {

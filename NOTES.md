@@ -19,6 +19,7 @@ None.
 13. A student is always in exactly one class, and no class has more than 200.
 14. A deleted class or student never comes back, and deleting them loses nobody else's answers, including those of a student who has moved out.
 15. Once `reset-admin` has succeeded, that admin's earlier password and sessions are refused.
+16. A shaky family never gives up its place in a drill to a new one.
 
 ## Other rules
 - Each class has its own time limit, 3 seconds unless its teacher changes it. A student's own limit takes its place, even if it's shorter. An answer is judged once, by the limit of the moment, so a new limit neither gives nor takes away mastery.
@@ -39,6 +40,8 @@ None.
 - A started family outside the plan keeps its progress and dates, and is offered as usual once it's planned again.
 - Each family that a student has answered today uses one of the day's places, even if it's unplanned or was answered before the plan was set. A retry of an earlier day's answer uses none.
 - With a daily number, the drill keeps its families that were answered today. Of its others it keeps the first, as many as there are places left. A review that doesn't fit stays due.
+- If every family of their plan that a student has started is mastered, the first new family gets one of the places that are left. If it wouldn't fit otherwise, it takes the last from that place's review, unless that's shaky. It has to be one that the drill would offer with no daily number, and it still comes after the reviews.
+- For that, a mastered family that's shaky counts as mastered, and families outside the plan don't count. Once the new family is started, no other takes a review's place until that one is mastered too.
 - A tablet may post an answer to any fact, whether or not it was due, planned or within the day's number, and it counts as usual.
 - An answer's `id` is unique for its student, for good. Using one again for a different answer gets 409.
 - In the CSV a family is mastered, shaky, learning or not started, whichever comes first in that order. With `?only=planned`, one that's not started and is outside the student's plan is "not planned".

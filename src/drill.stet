@@ -18,7 +18,15 @@ pub fn families_for(
   proved require planned.all_distinct(family => family)
 
   spec ready = ready_families(student, planned, today)
-  claim result == if places is some(daily) { those_that_fit(ready, daily) } else { ready }
+  claim result
+    == if places is not some(daily) {
+      ready
+    } else if has_caught_up(student, planned) {
+      with_a_new_family(student, ready, daily)
+    } else {
+      those_that_fit(ready, daily)
+    }
+
   claim every family in result { planned.has(family) }
   claim result.all_distinct(family => family)
 
@@ -50,15 +58,74 @@ pub fn families_for(
   }
 
   families = ready_families(student, planned, today)
-  if places is some(daily) { those_that_fit(families, daily) } else { families }
+  daily = places else return families
+  started = planned.filter(family => student.has_started(family))
+  if started.all(family => student.has_mastered_family(family)) {
+    with_a_new_family(student, families, daily)
+  } else {
+    those_that_fit(families, daily)
+  }
 }
 
 spec fn has_caught_up(student: Progress, planned: [Family]) -> Bool {
-  every family in planned { if student.has_started(family) { student.has_mastered_family(family) } }
+  every family in planned {
+    if student.has_started(family) { student.has_mastered_family(family) }
+  }
 }
 
 spec fn has_new(student: Progress, families: [Family]) -> Bool {
   any family in families { not student.has_started(family) }
+}
+
+// Those that fit, except that the first new family takes the last free place if it needs to, unless
+// that place's review is shaky.
+fn with_a_new_family(student: Progress, ready: [Family], places: Places) -> List<Family> {
+  proved require ready.all_distinct(family => family)
+  proved require every i in 0..ready.size {
+    every j in 0..i { may_precede(student, ready[j], ready[i]) }
+  }
+
+  spec fits = those_that_fit(ready, places)
+
+  // Nothing changes unless a new family is waiting, and none fits.
+  claim if has_new(student, fits) or not has_new(student, ready) { result == fits }
+
+  claim if has_new(student, ready) and not has_new(student, result) {
+    every family in result { student.is_shaky(family) or places.used_by.has(family) }
+  }
+
+  // Only the first new family can gain a place, and only the last free place can change hands.
+  claim every family in result {
+    fits.has(family) or ready.first_where(one => not student.has_started(one)) == family
+  }
+
+  claim every i, family in fits {
+    result.has(family)
+      or (not student.is_shaky(family)
+        and not places.used_by.has(family)
+        and every j in i + 1..fits.size { places.used_by.has(fits[j]) })
+  }
+
+  claim every family in ready {
+    if places.used_by.has(family) { result.has(family) }
+  }
+
+  claim result.size == fits.size and result.all_distinct(family => family)
+  claim result.count(family => not places.used_by.has(family))
+    <= fits.count(family => not places.used_by.has(family))
+
+  claim every i in 0..result.size {
+    every j in 0..i { appears_before(ready, result[j], result[i]) }
+  }
+
+  var kept = those_that_fit(ready, places)
+  if kept.any(family => not student.has_started(family)) { return kept }
+  first_new = ready.first_where(family => not student.has_started(family)) else return kept
+  last_free = kept.find_last_where(family => not places.used_by.has(family)) else return kept
+  if student.is_shaky(kept[last_free]) { return kept }
+  _ = kept.remove(last_free)
+  kept.push(first_new)
+  kept
 }
 
 fn those_that_fit(ready: [Family], places: Places) -> List<Family> {

@@ -1,3 +1,4 @@
+import random
 import ./facts { fact }
 import ./progress { Outcome, answer_family, answer_to }
 
@@ -44,4 +45,23 @@ test "a student who follows the drills masters everything, whatever they miss at
   var outcomes = List.filled_by(60, i => if i % 3 == 0 { miss } else { Outcome.quick })
   for today in 0..30 { drill_for_a_day(edit student, today, edit outcomes) }
   expect facts.families.all(family => student.has_mastered_family(family))
+}
+
+test "at 8 a day, a student who misses one answer in five gets to every family" {
+  var student = Progress {}, rng = random.new(1)
+  for today in 0..730 {
+    var places = Places { per_day: 8, used_by: Set() }
+    while today % 7 < 5
+        and families_for(student, facts.families, places, today).first() is some(family) {
+      places.used_by.add(family)
+      for asked in family.facts() {
+        student =
+          student.after(answer_to(asked, if rng.below(5) == 0 { :wrong } else { :quick }, today))
+      }
+    }
+
+    expect places.used_by.size <= 8
+  }
+
+  expect facts.families.count(family => student.has_started(family)) == 66
 }

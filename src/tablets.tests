@@ -6,7 +6,7 @@ import server/test_db
 import ./answers { Desk, post }
 import ./main { expect_one_winner, race_to_write, run_sql, with_old_rows, with_server }
 import ./students { TestClass, add_class, new_class, new_student }
-import ./teachers { joined, logged_in, new_teacher }
+import ./teachers { joined, logged_in, new_teacher, try_login }
 
 with scenarios
 
@@ -402,6 +402,68 @@ test "a key is counted once when a hand-over, a reset and its revoking meet" {
     counts = [replies[0].int_at("ended_tablets"), replies[1].int_at("ended_tablets")]
     expect counts == [[2, 0], [0, 2], [1, 0]][first]
     expect statuses([school.red, school.blue]) == [401, 401]
+  })
+}
+
+// The new password is the same as the old, so that the other helpers can go on using it.
+fn change_password(client: TestClient, name: Str, end_tablets: Bool) -> Reply {
+  body = json.object()
+    .put("old_password", "{name}'s password")
+    .put("password", "{name}'s password")
+    .put("end_tablets", end_tablets)
+  client.post("/password", body.finish())
+}
+
+test "a change of password can end the keys that the caller added, and no others" {
+  with_server(() => {
+    class = new_class("ann")
+    tablets = [
+      new_tablet(class),
+      new_tablet(add_class("ann", class.teacher)),
+      new_tablet(taught_by(class, "admin")),
+    ]
+    plain = class.teacher.post(
+      "/password",
+      `{"old_password":"ann's password","password":"the second secret"}`,
+    )
+    expect plain.int_at("ended_tablets") == 0 and statuses(tablets) == [200, 200, 200]
+
+    ann = as_user("ann").with_login(plain)
+    for (old_password, password, end_tablets, status) in [
+      ("the second secret", "the third secret", "null", 400),
+      ("the second secret", "the third secret", `"yes"`, 400),
+      ("the second secret", "the third secret", "1", 400),
+      ("the second secret", "x", "true", 400),
+      ("a wrong guess", "the third secret", "true", 403),
+    ] {
+      body = "\{\"old_password\":\"{old_password}\",\"password\":\"{password}\",\"end_tablets\":{end_tablets}}"
+      expect (body, Int(ann.post("/password", body).status())) == (body, status)
+      expect try_login("ann", "the second secret").status() == 200
+      expect statuses(tablets) == [200, 200, 200]
+    }
+
+    changed = ann.post(
+      "/password",
+      `{"old_password":"the second secret","password":"the third secret","end_tablets":true}`,
+    )
+    expect changed.status() == 200
+    expect changed.body
+      == json.object()
+        .put("id", plain.text_at("id"))
+        .put("name", "ann")
+        .put("role", 0)
+        .put("disabled", false)
+        .put("invited", false)
+        .put("guest", false)
+        .put("unconfirmed", false)
+        .put("ended_tablets", 2)
+        .put("token", changed.text_at("token"))
+        .finish()
+    expect try_login("ann", "the third secret").status() == 200
+    expect statuses(tablets) == [401, 401, 200]
+
+    expect change_password(logged_in("admin"), "admin", true).int_at("ended_tablets") == 1
+    expect statuses(tablets) == [401, 401, 401]
   })
 }
 

@@ -1,7 +1,7 @@
 import error
 import json
 import sql
-import server/scenarios { Reply, TestClient, anonymous, as_user, becomes_true, wait }
+import server/scenarios { Reply, TestClient, anonymous, as_user, becomes_true, start, wait }
 import server/test_db
 import ./answers { Desk, post }
 import ./main { expect_one_winner, race_to_write, run_sql, with_old_rows, with_server }
@@ -245,7 +245,7 @@ fn School.try_adding_tablet(self) -> Reply {
   @ann.client.post("{@class.path}/tablets", `{"name":"Pink","password":"ann's password"}`)
 }
 
-// `end_keys` is the admin's call that ends Ann's keys. Red's first answer is held up as it's saved,
+// `end_keys` is a call that ends Ann's keys. Red's first answer is held up as it's saved,
 // and its second is let in before that call and arrives after it.
 fn School.expect_no_late_answer(self, end_keys: concurrent fn() -> Reply) {
   // After 3 s the library checks the key again itself, and asks for a retry.
@@ -266,7 +266,7 @@ fn School.expect_no_late_answer(self, end_keys: concurrent fn() -> Reply) {
   expect test_db.rows("select id from answer") == [["held up"]]
 }
 
-// Ann adds one tablet just before the admin's call and one just after, while both are held up.
+// Ann adds one tablet just before that call and one just after, while both are held up.
 fn School.expect_no_late_tablet(self, refusal: Int, end_keys: concurrent fn() -> Reply) {
   replies = race_to_write("st_key", i => {
     wait(300ms * i)
@@ -467,6 +467,58 @@ test "a change of password can end the keys that the caller added, and no others
   })
 }
 
+test "no answer is saved through a key once the change of password that ended it has been answered" {
+  with_server(() => {
+    school = new_school()
+    school.expect_no_late_answer(() => change_password(school.ann.client, "ann", true))
+  })
+}
+
+// The thief has a session of their own, and in the admin's case, a class with none of their keys.
+test "a tablet that's added during a change of password is refused, or ended with the rest" {
+  (name, ended) = each(("ann", 3), ("admin", 1))
+  with_server(() => {
+    school = new_school()
+    (owner, thief) = (logged_in(name), logged_in(name))
+    body = json.object().put("name", "Pink").put("password", "{name}'s password").finish()
+    replies = race_to_write("st_key", i => {
+      wait(300ms * i)
+      if i == 1 { return change_password(owner, name, true) }
+      thief.post("{school.class.path}/tablets", body)
+    })
+
+    expect replies[1].int_at("ended_tablets") == ended and replies[2].status() == 401
+    expect as_user("Pink").with_login(replies[0], token_at: "key").get("/students").status() == 401
+    expect logged_in("admin").get("{school.class.path}/tablets").int_at("items.size") == 3 - ended
+  })
+}
+
+test "a password and its keys change together, whatever fails" {
+  set_time_limit(5m)
+  with_server(() => {
+    school = new_school()
+    body = `{"old_password":"ann's password","password":"a better password","end_tablets":true}`
+    changed = simulate(() => school.ann.client.post("/password", body))
+    expect becomes_true(2m, () => school.bo.client.get("/classes").end is :status(200))
+    is_changed = try_login("ann", "a better password").status() == 200
+    if changed.end is :status(200) { expect is_changed }
+    expect statuses([school.red, school.blue]) == if is_changed { [401, 401] } else { [200, 200] }
+  })
+}
+
+test "an admin's change of password ends their keys to every class, but not another admin's" {
+  with_server(() => {
+    start(["ADMIN_NAME=head", "ADMIN_PASSWORD=head's password"])
+    (anns, own) = (new_class("ann"), add_class("admin", logged_in("admin")))
+    tablets = [anns, own].flat_map(class => {
+      ["admin", "head"].map(name => new_tablet(taught_by(class, name)))
+    })
+
+    expect change_password(logged_in("admin"), "admin", true).int_at("ended_tablets") == 2
+    expect statuses(tablets) == [401, 200, 401, 200]
+  })
+}
+
 // Bo has Ann's old class 2B, and Cy has been removed. Ann still has 3C, and an earlier admin has
 // 4D. Each key is "tablet_" and then its name.
 const old_school: [Sql] = [
@@ -519,6 +571,8 @@ type Step =
   | hand_to_nobody
   | reset
   | reset_and_end
+  | change_password
+  | change_and_end
   | remove
 
 type Person = Int where 0 <= it <= 2
@@ -605,6 +659,13 @@ fn Model.take_step(edit self, step: Step, room: Room, person: Person) {
       ended = @end_keys(key => ends_keys and key.adder == person)
       expect reset.int_at("ended_tablets") == ended
       @people[person].client = joined(name_of(person), reset)
+    }
+    :change_password | :change_and_end => {
+      ends_keys = step is :change_and_end
+      changed = change_password(@people[person].client, name_of(person), ends_keys)
+      ended = @end_keys(key => ends_keys and key.adder == person)
+      expect changed.int_at("ended_tablets") == ended
+      @people[person].client = as_user(name_of(person)).with_login(changed)
     }
     :remove => if person != the_admin {
       has_class = @teacher_of.has(person)

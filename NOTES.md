@@ -20,6 +20,7 @@ None.
 14. A deleted class or student never comes back, and deleting them loses nobody else's answers, including those of a student who has moved out.
 15. Once `reset-admin` has succeeded, that admin's earlier password and sessions are refused.
 16. A shaky family never gives up its place in a drill to a new one.
+17. Once a change of password with `end_tablets` has succeeded, no key that the caller added before it works, and everyone else's still do.
 
 ## Other rules
 - Each class has its own time limit, 3 seconds unless its teacher changes it. A student's own limit takes its place, even if it's shorter. An answer is judged once, by the limit of the moment, so a new limit neither gives nor takes away mastery.
@@ -50,10 +51,11 @@ None.
 - Classes and students are numbered in order across the school, so an id shows how many were added before it.
 - Another class's students get 404, as does another teacher's class. A tablet on a teacher's route gets 401, and so does a teacher on a tablet's.
 - To end a key is to revoke it. It gets 401 on every route, even for a retry, and leaves the class's list of tablets. Answers that it had posted stay. Deleting a class ends all of its keys.
-- Once the admin has the reply, no answer is saved through a key that the call ended. One that was on its way gets 401, or if it had been arriving for over 3 seconds, 503 and then 401 for its retry. A tablet that the teacher was adding is refused, or ended with the rest.
+- Once a hand-over, a reset or a change of password has been answered, no answer is saved through a key that it ended. One that was on its way gets 401, or if it had been arriving for over 3 seconds, 503 and then 401 for its retry. A tablet that the teacher or the admin was adding is refused, or ended with the rest.
 - Handing a class to the teacher who already has it ends no keys, and nor does a hand-over that fails.
 - A reset with no body, `{}` or an `end_tablets` of false is an ordinary one. Any other value than true or false, including null, gets 400 and resets nothing. So does an unknown field, or a body that isn't a JSON object.
-- In data from before hand-overs ended keys, the first start ends each key whose adder is neither the class's teacher nor the admin. An older build then won't start on that database.
+- A change of password with no `end_tablets`, or a false one, ends no keys, and its `ended_tablets` is 0. Any other value than true or false gets 400. The password and the keys change together or not at all. As with any change, a 5xx or a lost reply can follow one that was saved.
+- In data from before hand-overs ended keys, the first start ends each key whose adder is neither the class's teacher nor the admin. An older build then won't start on that database, and nor will one from before a change of password could end keys.
 - Deleting a class or a student gives 204 within 5 seconds, whatever their history, and holds up no other class's answer for over 2. From that reply on, every route treats them as gone, and they count toward no limit.
 - A class can be renamed and handed over, and keeps its plans.
 - By rule 7, a teacher can move a student only between their own classes. Another teacher's class gets 404 even if it's full, so a move between two teachers takes the admin.

@@ -116,6 +116,10 @@ fn Managing.teacher_keys(self) -> sql.Writable<TeacherKeys, sql.Everyone> {
   TeacherKeys.rows().restrict_to("class_id = {@classroom.id}")
 }
 
+// The rest of the keys, which a hand-over leaves alone.
+type AdminKeys {}
+AdminKeys is tables.Shared { name = "admin_key" }
+
 pub fn Managing.add_key(
   self,
   edit tx: Tx,
@@ -130,6 +134,11 @@ pub fn Managing.add_key(
   if by.role < admin_role {
     tx.must_change("""
       insert into {@teacher_keys()} (key_id, class_id, teacher_id)
+      values ({key.id}, {@classroom.id}, {by.id})
+      """)
+  } else {
+    tx.must_change("""
+      insert into {AdminKeys.rows()} (key_id, class_id, admin_id)
       values ({key.id}, {@classroom.id}, {by.id})
       """)
   }
@@ -150,6 +159,24 @@ pub fn Managing.revoke_teacher_keys(self, edit tx: Tx) -> Int {
 
 pub fn Managing.revoke_all_keys(self, edit tx: Tx) {
   api_keys_sql.revoke_device_keys(edit tx, @classroom.device_id())
+}
+
+data AddedKey is sql.Row { key_id: Text, class_id: Int }
+
+// Revokes every key that the caller added, and returns how many there were. It waits for any
+// answers that they're saving.
+pub fn revoke_own_keys(edit tx: Tx, caller: SignedIn<Text>) -> Int {
+  // Keys only change under their class's lock, so none of these can end meanwhile and count twice.
+  _ = tx.all<Int>("select id from {classes_of(caller)} order by id for update")
+  keys = tx.all<AddedKey>("""
+    select key_id, class_id from {TeacherKeys.rows()} where teacher_id = {caller.id}
+    union all select key_id, class_id from {AdminKeys.rows()} where admin_id = {caller.id}
+    """)
+  for key in keys {
+    Managing { classroom: Classroom { id: key.class_id } }.revoke_key(edit tx, key.key_id)
+  }
+
+  keys.size
 }
 
 fn classroom_of_device(device_id: Str) -> Classroom {

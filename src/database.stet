@@ -127,5 +127,33 @@ pub Migrations is db.Schema {
     // A row with no class is what's left of a deleted student, until erasing.stet gets to it.
     db.step("allow_deleted_student", "alter table student alter column class_id drop not null"),
     db_rules.on_update("deleted_student_stays_deleted", "student", "old.class_id is not null"),
+    // A row for each key that an admin added, so that their change of password can end it.
+    db.step(
+      "create_admin_key",
+      """
+        create table admin_key (
+          key_id text primary key references st_key on delete cascade,
+          class_id bigint not null,
+          admin_id text not null)
+        """,
+    ),
+    db_rules.on_insert(
+      "key_has_its_adder",
+      "st_key",
+      """
+        exists (select 1 from teacher_key where key_id = new.id and teacher_id = new.maker)
+          or exists (select 1 from admin_key where key_id = new.id and admin_id = new.maker)
+        """,
+    ),
+    // An older build can't keep these rows, so it mustn't start.
+    db.step(
+      "record_admins_keys",
+      """
+        insert into admin_key (key_id, class_id, admin_id)
+        select id, split_part(holder, ':', 3)::bigint, maker from st_key
+        where maker in (select id from st_member where role >= 1)
+        on conflict do nothing
+        """,
+    ).block_rollback(),
   ]
 }

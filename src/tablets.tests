@@ -1,7 +1,9 @@
 import error
 import json
 import sql
-import server/scenarios { Reply, TestClient, anonymous, as_user, becomes_true, start, wait }
+import server/scenarios {
+  Reply, TestClient, anonymous, as_user, becomes_true, run_command, start, wait,
+}
 import server/test_db
 import ./answers { Desk, post }
 import ./main { expect_one_winner, race_to_write, run_sql, with_old_rows, with_server }
@@ -560,6 +562,25 @@ test "in older data, a key ends unless it was added by its class's teacher or th
     expect old_statuses(["red", "pink", "green", "gold", "teal"]) == [401, 401, 200, 200, 200]
     expect admin.post("/teachers/ann/reset", `{"end_tablets":true}`).int_at("ended_tablets") == 1
     expect old_statuses(["green", "gold", "teal"]) == [200, 401, 200]
+  })
+}
+
+test "in older data, an admin's change of password ends the keys that they had added" {
+  with_old_rows(11, old_school, () => {
+    expect run_command("ADMIN_NAME=head ADMIN_PASSWORD=\"head's password\" reset-admin").exit_code
+      == 0
+    expect change_password(logged_in("head"), "head", true).int_at("ended_tablets") == 2
+    expect old_statuses(["green", "teal", "pink", "gold"]) == [401, 401, 200, 200]
+  })
+}
+
+test "Postgres refuses an admin's key that isn't recorded as theirs" {
+  with_server(() => {
+    _ = new_tablet(add_class("admin", logged_in("admin")))
+    expect run_sql("""
+      insert into st_key (id, sum, holder, maker, kind, scopes, name, made)
+      select 'stray', 'stray', holder, maker, kind, scopes, name, made from st_key
+      """) fails error.Error { status: 500, .. }
   })
 }
 

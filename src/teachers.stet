@@ -86,12 +86,12 @@ fn invite_again(admin: Staff<Text>, edit tx: Tx, reset: Reset) -> Response {
   }
 
   code = auth.new_token()
-  reset_response(give_code(admin, edit tx, reset.teacher, code), ended_tablets)
+  account_response(201, give_code(admin, edit tx, reset.teacher, code), ended_tablets)
     .with_token("code", code)
 }
 
 // A Member's own JSON is its saved form, so this spells out the fields that `to_response` sends.
-fn reset_response(teacher: Member, ended_tablets: Int) -> Response {
+fn account_response(status: u16, teacher: Member, ended_tablets: Int) -> Response {
   body = json.object()
     .put("id", teacher.id)
     .put("name", teacher.name)
@@ -101,7 +101,7 @@ fn reset_response(teacher: Member, ended_tablets: Int) -> Response {
     .put("guest", teacher.guest)
     .put("unconfirmed", teacher.unconfirmed)
     .put("ended_tablets", ended_tablets)
-  http.json(201, body.finish())
+  http.json(status, body.finish())
 }
 
 data Join is Json { code: Text, password: Password }
@@ -110,7 +110,7 @@ fn join(_: Anyone<NoLimit>, request: Request, form: Join) -> Response {
   password_reset.finish(request, form.code, form.password, accounts, (_, _) => http.empty(204))
 }
 
-data NewPassword is Json { old_password: Password, password: Password }
+data NewPassword is Json { old_password: Password, password: Password, end_tablets: Bool = false }
 
 fn change_password(teacher: SignedIn<Text>, request: Request, form: NewPassword) -> Response {
   members.new_password(
@@ -119,7 +119,11 @@ fn change_password(teacher: SignedIn<Text>, request: Request, form: NewPassword)
     form.old_password,
     form.password,
     accounts,
-    (_, member) => member.to_response(),
+    (tx, member) => {
+      // This is in the new password's transaction, which has waited for any key that's being added.
+      ended_tablets = if form.end_tablets { access.revoke_own_keys(edit tx, teacher) } else { 0 }
+      account_response(200, member, ended_tablets)
+    },
   )
 }
 

@@ -41,6 +41,63 @@ test "a teacher adds, renames and removes students, who are listed by name" {
   })
 }
 
+// Adds the students, and expects every list of them to be in the order of `sorted`.
+fn expect_listed(added: [Str], sorted: [Text]) {
+  class = new_class("ann")
+  for name in added { _ = new_student(class, name) }
+  expect names(class) == sorted
+  expect names_in(new_tablet(class).client.get("/students")) == sorted
+  expect names_in(class.teacher.get("{class.path}/progress")) == sorted
+  for query in ["", "?only=planned"] {
+    rows = class.teacher.get("{class.path}/progress.csv{query}").body.lines()
+    expect rows[1..].map(row => copy row.split(',').list()[1]) == sorted
+  }
+}
+
+test "students are listed by name, ignoring case and accents, and then by id" {
+  with_server(
+    () => expect_listed(
+      ["Zoe", "adam", "Émile", "Ben", "emile", "Eve", "de Vries"],
+      ["adam", "Ben", "de Vries", "Émile", "emile", "Eve", "Zoe"],
+    )
+  )
+}
+
+test "that goes for other alphabets, and however an accent was typed" {
+  with_server(
+    () => expect_listed(
+      [
+        "Ян",
+        "Pia",
+        "Øyvind",
+        "emile",
+        "E\u{301}mile",
+        "ÉMILE",
+        "Mia",
+        "Łukasz",
+        "анна",
+        "Anna",
+        "Ann Z",
+        "Ann",
+      ],
+      [
+        "Ann",
+        "Ann Z",
+        "Anna",
+        "emile",
+        "E\u{301}mile",
+        "ÉMILE",
+        "Łukasz",
+        "Mia",
+        "Øyvind",
+        "Pia",
+        "анна",
+        "Ян",
+      ],
+    )
+  )
+}
+
 test "another class's student can't be reached through either class" {
   with_server(() => {
     (anns, bos) = (new_class("ann"), new_class("bo"))

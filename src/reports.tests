@@ -109,7 +109,7 @@ test "a student's name can't break a row, or run as a formula" {
     desk = new_desk("ann")
     _ = (new_student(desk.class, "=1+1"), new_student(desk.class, "O\"Hara,\nZoë"))
     expect downloaded(desk).map(row => row[1])
-      == ["student", "'=1+1", "O\"Hara,\nZoë", "ann's student"]
+      == ["student", "'=1+1", "ann's student", "O\"Hara,\nZoë"]
   })
 }
 

@@ -2,6 +2,7 @@
 import error
 import json { Json }
 import sql { Row }
+import text_search
 import server/db { Tx }
 import server/http { Created, SignedIn }
 import server/row
@@ -24,8 +25,10 @@ const max_students_per_class = 200
 pub data Student is Json, Row { id: Id<Students>, name: Text }
 pub data Roster is Json { items: List<Student> }
 
+// They're sorted here, since the database's order of text depends on its settings.
 pub fn roster(edit tx: Tx, classroom: Classroom) -> Roster {
-  Roster { items: tx.all<Student>("select id, name from {classroom.students()} order by name, id") }
+  found = tx.all<Student>("select id, name from {classroom.students()}")
+  Roster { items: found.sorted_by(student => (text_search.fold(student.name), student.id.value)) }
 }
 
 fn list_students(teacher: Teacher, edit tx: Tx) -> Roster { roster(edit tx, teacher.classroom) }

@@ -3,12 +3,12 @@ import server/access_test { Customer }
 import server/scenarios { anonymous, wait }
 import server/test_db
 import server/two_worlds
-import ./answers { Desk, desk_in, new_desk, post }
-import ./main { race_to_write, run_sql, with_server }
-import ./planning { plan_class, plan_student, student_path }
-import ./students { TestClass, add_class, move_to, new_class, new_student }
-import ./tablets { new_tablet, taught_by }
-import ./teachers { logged_in, new_teacher }
+import ./main { with_server }
+import ./testing/scene { race_to_write, run_sql }
+import ./testing/school {
+  Desk, TestClass, add_class, desk_in, logged_in, move_to, new_class, new_desk, new_student,
+  new_tablet, new_teacher, plan_class, plan_student, post, student_path, taught_by,
+}
 
 with scenarios
 

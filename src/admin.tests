@@ -4,10 +4,9 @@ import server/scenarios {
   wait_for,
 }
 import server/test_db
-import ./main { race_to_write, with_server }
-import ./students { new_class }
-import ./tablets { new_tablet, taught_by }
-import ./teachers { logged_in, try_login }
+import ./main { with_server }
+import ./testing/scene { race_to_write }
+import ./testing/school { logged_in, new_class, new_tablet, taught_by, try_login }
 
 with scenarios
 

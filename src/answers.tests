@@ -1,40 +1,14 @@
-// The clock starts on Monday 2027-03-01 at 09:00 UTC, which is 04:00 at the school in New York.
 import json
 import tasks
-import time
-import server/scenarios { Reply, TestClient, becomes_true, kill, move_clock, start, wait }
+import server/scenarios { becomes_true, move_clock }
 import server/test_db
-import ./main { expect_one_winner, race_to_write, run_sql, with_server }
-import ./students { TestClass, add_class, new_class, new_student }
-import ./tablets { new_tablet }
-import ./teachers { logged_in }
+import ./main { with_server }
+import ./testing/scene { expect_one_winner, race_to_write, run_sql, skip_to }
+import ./testing/school {
+  Desk, TestClass, add_class, desk_in, logged_in, new_desk, new_student, new_tablet, post,
+}
 
 with scenarios
-
-// A student at a tablet.
-pub data Desk { class: TestClass, tablet: TestClient, student_id: Int }
-
-pub fn new_desk(teacher_name: Str) -> Desk { desk_in(new_class(teacher_name)) }
-
-pub fn desk_in(class: TestClass) -> Desk {
-  Desk {
-    class,
-    tablet: new_tablet(class).client,
-    student_id: new_student(class, "{class.teacher_name}'s student"),
-  }
-}
-
-pub fn post(desk: Desk, id: Str, fact: Str, answer: Int, took_ms: Int = 900) -> Reply {
-  body = json.object().put("id", id).put("fact", fact).put("answer", answer).put("took_ms", took_ms)
-  desk.tablet.post("/students/{desk.student_id}/answers", body.finish())
-}
-
-// Time passes quickest while the server is off.
-pub fn skip_to(moment: Str) {
-  kill()
-  wait((time.parse(moment) else panic("a test misspelled a time")) - Clock.now())
-  start([])
-}
 
 fn masters(desk: Desk, id: Str) -> Bool {
   post(desk, id, "3+5", 8).json_at("is_mastered") == "true"

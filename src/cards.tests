@@ -1,12 +1,11 @@
 // The proofs stop at the statements, so these send cards through Postgres and back.
 import json
 import server/scenarios { move_clock }
-import ./answers { Desk, new_desk, post }
 import ./drill
-import ./facts { fact }
 import ./main { with_server }
-import ./progress { Outcome, answer_to }
-import ./students { new_student }
+import ./progress { Outcome }
+import ./testing/in_memory { answer_to, fact }
+import ./testing/school { Desk, new_desk, new_student, post }
 
 with scenarios
 

@@ -1,7 +1,8 @@
 import tasks
 import server/scenarios { anonymous }
-import ./main { expect_one_winner, race_to_write, run_sql, with_server }
-import ./teachers { logged_in, new_teacher }
+import ./main { with_server }
+import ./testing/scene { expect_one_winner, race_to_write, run_sql }
+import ./testing/school { logged_in, new_teacher }
 
 with scenarios
 

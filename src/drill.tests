@@ -1,6 +1,6 @@
 import random
-import ./facts { fact }
-import ./progress { Outcome, answer_family, answer_to }
+import ./progress { Outcome }
+import ./testing/in_memory { answer_family, answer_to, fact }
 
 fn listed(student: Progress, today: Day) -> Text {
   families_for(student, facts.families, none, today).map(family => "{family}").join(" ")

@@ -4,12 +4,12 @@ import tasks
 import server/db
 import server/scenarios { TestClient, becomes_true, kill, start, wait }
 import server/test_db
-import ./answers { Desk, desk_in, new_desk, post }
-import ./main { race_to_write, run_sql, with_server }
-import ./planning { student_path }
-import ./questions { fact_by_fact }
-import ./students { add_class, move_to, new_student }
-import ./teachers { logged_in, new_teacher }
+import ./main { with_server }
+import ./testing/scene { race_to_write, run_sql }
+import ./testing/school {
+  Desk, add_class, desk_in, fact_by_fact, logged_in, move_to, new_desk, new_student, new_teacher,
+  post, student_path,
+}
 
 with scenarios
 

@@ -1,4 +1,4 @@
-pub fn fact(text: Str) -> Fact { Fact.read(text) else panic("a test misspelled a fact") }
+import ./testing/in_memory { fact }
 
 fn spelled(family: Family) -> Text { family.facts().map(one => "{one}").join(" ") }
 

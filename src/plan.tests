@@ -3,12 +3,10 @@
 import json
 import time { Date }
 import server/scenarios { move_clock }
-import ./answers { Desk, post }
-import ./facts { fact }
 import ./main { with_server }
-import ./planning { new_room, plan_class, plan_student, student_path }
 import ./progress { Answer, Outcome, Progress }
-import ./questions { drilled }
+import ./testing/in_memory { fact }
+import ./testing/school { Desk, drilled, new_room, plan_class, plan_student, post, student_path }
 
 with scenarios
 

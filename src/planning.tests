@@ -2,43 +2,14 @@ import sql
 import tasks
 import server/scenarios { Reply, move_clock, wait }
 import server/test_db
-import ./answers { Desk, post }
-import ./main { race_to_write, with_old_rows, with_server }
-import ./questions { drilled }
-import ./students { TestClass, add_class, new_class, new_student }
-import ./tablets { new_tablet }
-import ./teachers { logged_in, new_teacher }
+import ./main { with_old_rows, with_server }
+import ./testing/scene { race_to_write }
+import ./testing/school {
+  Desk, TestClass, add_class, drilled, logged_in, new_class, new_room, new_tablet, new_teacher,
+  plan_class, plan_student, post, student_path, student_reply,
+}
 
 with scenarios
-
-// Ann's class, whose two students share a tablet.
-pub data Room { class: TestClass, max: Desk, zoe: Desk }
-
-pub fn new_room() -> Room {
-  class = new_class("ann")
-  tablet = new_tablet(class).client
-  Room {
-    class,
-    max: Desk { class, tablet, student_id: new_student(class, "Max") },
-    zoe: Desk { class, tablet, student_id: new_student(class, "Zoe") },
-  }
-}
-
-pub fn plan_class(class: TestClass, body: Str) -> Reply {
-  reply = class.teacher.put("{class.path}/plan", body)
-  expect reply.status() == 200
-  reply
-}
-
-pub fn student_path(desk: Desk) -> Text { "{desk.class.path}/students/{desk.student_id}" }
-
-pub fn plan_student(desk: Desk, body: Str) -> Reply {
-  reply = desk.class.teacher.put("{student_path(desk)}/plan", body)
-  expect reply.status() == 200
-  reply
-}
-
-pub fn student_reply(desk: Desk) -> Reply { desk.class.teacher.get("{student_path(desk)}/plan") }
 
 fn class_reply(class: TestClass) -> Reply { class.teacher.get("{class.path}/plan") }
 

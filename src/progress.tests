@@ -1,18 +1,4 @@
-import ./facts { fact }
-
-pub fn answer_to(asked: Fact, outcome: Outcome, day: Day) -> Answer {
-  Answer {
-    fact: asked,
-    given: if outcome is :wrong { asked.solution() + 1 } else { asked.solution() },
-    took_ms: if outcome is :slow { 3001 } else { 3000 },
-    limit_ms: 3000,
-    day,
-  }
-}
-
-pub fn answer_family(edit student: Progress, family: Family, outcome: Outcome, day: Day) {
-  for asked in family.facts() { student = student.after(answer_to(asked, outcome, day)) }
-}
+import ./testing/in_memory { answer_family, answer_to, fact }
 
 fn after(history: [(Outcome, Day)]) -> Progress {
   var student = Progress {}

@@ -1,15 +1,13 @@
 import tasks
-import server/scenarios { Reply, move_clock }
-import ./answers { Desk, new_desk, post, skip_to }
-import ./facts { fact }
+import server/scenarios { move_clock }
 import ./main { with_server }
-import ./planning { new_room, plan_class, plan_student, student_path }
-import ./students { new_student }
-import ./tablets { new_tablet }
+import ./testing/scene { skip_to }
+import ./testing/school {
+  Desk, drilled, fact_by_fact, new_desk, new_room, new_student, new_tablet, next, plan_class,
+  plan_student, post, recall_family, student_path,
+}
 
 with scenarios
-
-fn next(desk: Desk) -> Reply { desk.tablet.get("/students/{desk.student_id}/next") }
 
 test "a new student starts with the five smallest families" {
   with_server(() => {
@@ -54,23 +52,6 @@ test "a tablet can't ask about another class's student" {
     (anns, bos) = (new_desk("ann"), new_desk("bo"))
     expect next(Desk { ..copy anns, tablet: bos.tablet }).status() == 404
   })
-}
-
-// The families in the student's drill, as in "[0,0,0] [0,1,1]".
-pub fn drilled(desk: Desk) -> Text {
-  reply = next(desk)
-  List.filled_by(reply.int_at("items.size"), i => reply.json_at("items.{i}.family")).join(" ")
-}
-
-// Quickly answers all of the family that has this fact. `round` keeps the answers' ids apart.
-pub fn recall_family(desk: Desk, round: Str, one_fact: Str) {
-  for asked in fact(one_fact).family().facts() {
-    expect post(desk, "{round} {asked}", "{asked}", asked.solution()).text_at("outcome") == "quick"
-  }
-}
-
-pub fn fact_by_fact(desk: Desk) -> Text {
-  desk.class.teacher.get("{student_path(desk)}/progress").body
 }
 
 test "new families follow the plan's order" {

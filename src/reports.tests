@@ -1,10 +1,10 @@
 import csv
 import server/scenarios { start }
-import ./answers { Desk, new_desk, post, skip_to }
-import ./main { run_sql, with_server }
-import ./planning { new_room, plan_class, plan_student }
-import ./questions { recall_family }
-import ./students { new_class, new_student }
+import ./main { with_server }
+import ./testing/scene { run_sql, skip_to }
+import ./testing/school {
+  Desk, new_class, new_desk, new_room, new_student, plan_class, plan_student, post, recall_family,
+}
 
 with scenarios
 

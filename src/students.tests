@@ -1,34 +1,15 @@
-import json
 import tasks
 import server/scenarios { Reply, TestClient, becomes_true, move_clock, wait }
 import server/test_db
-import ./answers { Desk, desk_in, post }
-import ./main { expect_one_winner, race_to_write, run_sql, with_server }
-import ./planning { new_room, plan_class, plan_student, student_path, student_reply }
-import ./questions { drilled, fact_by_fact, recall_family }
-import ./tablets { new_tablet, saved_progress }
-import ./teachers { logged_in, new_teacher }
+import ./main { with_server }
+import ./testing/scene { expect_one_winner, race_to_write, run_sql, saved_progress }
+import ./testing/school {
+  Desk, TestClass, add_class, desk_in, drilled, fact_by_fact, logged_in, move_to, new_class,
+  new_room, new_student, new_tablet, plan_class, plan_student, post, recall_family, student_path,
+  student_reply,
+}
 
 with scenarios
-
-// A class and its teacher. `path` is the start of its routes.
-pub data TestClass { teacher_name: Text, teacher: TestClient, path: Text }
-
-pub fn new_class(teacher_name: Str) -> TestClass {
-  add_class(teacher_name, new_teacher(teacher_name).client)
-}
-
-pub fn add_class(teacher_name: Str, teacher: TestClient) -> TestClass {
-  added = teacher.post("/classes", json.object().put("name", "{teacher_name}'s class").finish())
-  TestClass { teacher_name, teacher, path: "/classes/{added.int_at("id")}" }
-}
-
-// The body that moves a student to this class.
-pub fn move_to(class: TestClass) -> Text { "\{\"class_id\":{class.path.trim_prefix("/classes/")}}" }
-
-pub fn new_student(class: TestClass, name: Str) -> Int {
-  class.teacher.post("{class.path}/students", json.object().put("name", name).finish()).int_at("id")
-}
 
 test "a teacher adds, renames and removes students, who are listed by name" {
   with_server(() => {

@@ -5,21 +5,14 @@ import server/scenarios {
   Reply, TestClient, anonymous, as_user, becomes_true, run_command, start, wait,
 }
 import server/test_db
-import ./answers { Desk, post }
-import ./main { expect_one_winner, race_to_write, run_sql, with_old_rows, with_server }
-import ./students { TestClass, add_class, new_class, new_student }
-import ./teachers { joined, logged_in, new_teacher, try_login }
+import ./main { with_old_rows, with_server }
+import ./testing/scene { expect_one_winner, race_to_write, run_sql, saved_progress }
+import ./testing/school {
+  Desk, TestClass, TestTablet, TestTeacher, add_class, joined, logged_in, new_class, new_student,
+  new_tablet, new_teacher, post, taught_by, try_login,
+}
 
 with scenarios
-
-pub data TestTablet { id: Text, client: TestClient }
-
-pub fn new_tablet(class: TestClass) -> TestTablet {
-  name = "{class.teacher_name}'s tablet"
-  body = json.object().put("name", name).put("password", "{class.teacher_name}'s password").finish()
-  added = class.teacher.post("{class.path}/tablets", body)
-  TestTablet { id: added.text_at("id"), client: as_user(name).with_login(added, token_at: "key") }
-}
 
 test "a tablet lists only its own class's students" {
   with_server(() => {
@@ -103,8 +96,8 @@ test "a key that's made while its class is being deleted doesn't outlast the cla
 // Ann teaches the class, which has the student Zoe. She has added its tablets Red and Blue.
 data School {
   admin: TestClient,
-  ann: teachers.Teacher,
-  bo: teachers.Teacher,
+  ann: TestTeacher,
+  bo: TestTeacher,
   class: TestClass,
   zoe: Int,
   red: TestTablet,
@@ -125,11 +118,6 @@ fn School.hand_to(self, teacher_id: Str) -> Reply {
 // Posts an answer to 3+5 for Zoe.
 fn School.answer(self, tablet: TestTablet, id: Str, given: Int = 8) -> Reply {
   post(Desk { class: @class, tablet: tablet.client, student_id: @zoe }, id, "3+5", given)
-}
-
-// The class, for someone else to call.
-pub fn taught_by(class: TestClass, name: Str) -> TestClass {
-  TestClass { teacher_name: name, teacher: logged_in(name), path: class.path }
 }
 
 fn statuses(tablets: [TestTablet]) -> List<Int> {
@@ -605,7 +593,7 @@ data Added { tablet: TestTablet, room: Room, adder: Person, is_ended: Bool = fal
 
 // What the rules say of a school with two classes, beside the clients that call the server.
 data Model {
-  people: List<teachers.Teacher>,
+  people: List<TestTeacher>,
   desks: List<Desk>,
   teacher_of: List<Person>,
   keys: List<Added> = [],
@@ -615,10 +603,10 @@ fn name_of(person: Person) -> Str { ["ann", "bo", "admin"][person] }
 
 fn new_model() -> Model {
   admin = logged_in("admin")
-  people: List<teachers.Teacher> = [
+  people: List<TestTeacher> = [
     new_teacher("ann"),
     new_teacher("bo"),
-    teachers.Teacher { id: admin.get("/teachers").text_at("items.0.id"), client: admin },
+    TestTeacher { id: admin.get("/teachers").text_at("items.0.id"), client: admin },
   ]
   var model = Model { people, desks: [], teacher_of: [0, 0] }
   for room in 0..=1 {
@@ -714,11 +702,6 @@ fn Model.expect_keys(self) {
     expect listed.int_at("items.size") == working.size
     expect working.all(key => listed.contains(key.tablet.id))
   }
-}
-
-pub fn saved_progress() -> List<List<Text?>> {
-  test_db.rows("select * from answer order by student_id, id")
-    + test_db.rows("select * from card order by student_id, fact")
 }
 
 test "just the keys that should work do, whatever happens to the classes and their teachers" (

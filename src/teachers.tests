@@ -1,33 +1,10 @@
 import json
-import server/scenarios { Reply, TestClient, anonymous, as_user, move_clock }
-import ./main { expect_one_winner, race_to_write, with_server }
+import server/scenarios { as_user, move_clock }
+import ./main { with_server }
+import ./testing/scene { expect_one_winner, race_to_write }
+import ./testing/school { logged_in, new_teacher, try_join, try_login }
 
 with scenarios
-
-pub fn try_login(name: Str, password: Str) -> Reply {
-  anonymous().post("/login", json.object().put("name", name).put("password", password).finish())
-}
-
-pub fn logged_in(name: Str) -> TestClient {
-  as_user(name).with_login(try_login(name, "{name}'s password"))
-}
-
-fn try_join(code: Str, password: Str) -> Reply {
-  anonymous().post("/join", json.object().put("code", code).put("password", password).finish())
-}
-
-pub data Teacher { id: Text, client: TestClient }
-
-// Uses the code from an invitation or a reset.
-pub fn joined(name: Str, invited: Reply) -> TestClient {
-  expect try_join(invited.text_at("code"), "{name}'s password").status() == 204
-  logged_in(name)
-}
-
-pub fn new_teacher(name: Str) -> Teacher {
-  invited = logged_in("admin").post("/teachers", json.object().put("name", name).finish())
-  Teacher { id: invited.text_at("id"), client: joined(name, invited) }
-}
 
 test "the admin logs in with the password from the settings" {
   with_server(() => {

@@ -4,10 +4,10 @@ import server/scenarios { anonymous, wait }
 import server/test_db
 import server/two_worlds
 import ./main { with_server }
-import ./testing/scene { race_to_write, run_sql }
+import ./testing/scene { race_to_write, run_sql, statuses }
 import ./testing/school {
-  Desk, TestClass, add_class, desk_in, logged_in, move_to, new_class, new_desk, new_student,
-  new_tablet, new_teacher, plan_class, plan_student, post, student_path, taught_by,
+  Desk, add_class, desk_in, logged_in, move_to, new_class, new_desk, new_student, new_tablet,
+  new_teacher, plan_class, plan_student, post, student_path, taught_by, try_hand_over,
 }
 
 with scenarios
@@ -105,17 +105,12 @@ test "a teacher can't reach one class's students or tablets through their other 
   })
 }
 
-fn hand_over(class: TestClass, teacher_id: Str) {
-  body = json.object().put("teacher_id", teacher_id).finish()
-  expect logged_in("admin").put("{class.path}/teacher", body).status() == 200
-}
-
 test "the admin's tablet stays with a class that's handed over, and gains no other class" {
   with_server(() => {
     (ann, bo) = (new_teacher("ann"), new_teacher("bo"))
     moved = desk_in(taught_by(add_class("ann", ann.client), "admin"))
     (kept, bos) = (desk_in(add_class("ann", ann.client)), desk_in(add_class("bo", bo.client)))
-    hand_over(moved.class, bo.id)
+    expect try_hand_over(logged_in("admin"), moved.class.path, bo.id).status() == 200
     for other in [kept, bos] {
       expect_kept_to_its_class(moved, other)
       expect_kept_to_its_class(other, moved)
@@ -130,7 +125,7 @@ test "a class that's handed over is closed to its old teacher, and open to its n
     (ann, path) = (copy class.teacher, copy class.path)
     tablet = "{path}/tablets/{ann.get("{path}/tablets").text_at("items.0.id")}"
     student = "{path}/students/{desk.student_id}"
-    hand_over(desk.class, bo.id)
+    expect try_hand_over(logged_in("admin"), desk.class.path, bo.id).status() == 200
     expect ann.get("/classes").int_at("items.size") == 0
 
     reads = [
@@ -215,10 +210,10 @@ test "a move can't be saved after either of its classes has been handed over" {
         return other.teacher.patch(student_path(desk), move_to(other))
       }
 
-      admin.put("{handed}/teacher", json.object().put("teacher_id", bo.id).finish())
+      try_hand_over(admin, handed, bo.id)
     })
 
-    expect replies.map(reply => Int(reply.status())) == [200, 404, 404]
+    expect statuses(replies) == [200, 404, 404]
     expect test_db.rows("select class_id from student") == [["1"]]
   })
 }
@@ -253,13 +248,13 @@ test "an old teacher's change can't be saved after their class has been handed o
     replies = race_to_write(table_name, i => {
       wait(300ms * i)
       if i != 1 { return ann.call(method, address, body) }
-      _ = admin.put("{path}/teacher", json.object().put("teacher_id", bo.id).finish())
+      _ = try_hand_over(admin, path, bo.id)
       bo.client.get(list)
     })
 
     // What the new teacher first saw is still so.
     expect replies[1].body == bo.client.get(list).body
-    expect replies.map(reply => Int(reply.status())) == [status, 200, 404]
+    expect statuses(replies) == [status, 200, 404]
   })
 }
 
@@ -269,7 +264,7 @@ test "a key outlasts an ordinary reset of the teacher who added it, but not thei
     desk = desk_in(add_class("ann", ann.client))
     expect admin.post("/teachers/{ann.id}/reset", "").status() == 201
     expect post(desk, "a", "3+5", 8).status() == 200
-    hand_over(desk.class, bo.id)
+    expect try_hand_over(logged_in("admin"), desk.class.path, bo.id).status() == 200
     expect admin.delete("/teachers/{ann.id}").status() == 204
     expect post(desk, "b", "3+5", 8).status() == 401
   })

@@ -1,12 +1,12 @@
-import json
 import server/scenarios {
-  CommandResult, Reply, TestClient, anonymous, as_user, run_command, start, start_command, wait,
-  wait_for,
+  CommandResult, TestClient, anonymous, as_user, run_command, start, start_command, wait, wait_for,
 }
 import server/test_db
 import ./main { with_server }
 import ./testing/scene { race_to_write }
-import ./testing/school { logged_in, new_class, new_tablet, taught_by, try_login }
+import ./testing/school {
+  logged_in, new_class, new_tablet, taught_by, try_change_password, try_login,
+}
 
 with scenarios
 
@@ -14,15 +14,11 @@ fn reset_admin(password: Str) -> CommandResult {
   run_command("ADMIN_PASSWORD='{password}' reset-admin")
 }
 
-fn change_password(admin: TestClient, from: Str, to: Str) -> Reply {
-  admin.post("/password", json.object().put("old_password", from).put("password", to).finish())
-}
-
 test "reset-admin shuts out a thief who changed the admin's password, and nobody else" {
   with_server(() => {
     class = new_class("ann")
     tablets = [new_tablet(class), new_tablet(taught_by(class, "admin"))]
-    _ = change_password(logged_in("admin"), "admin's password", "a thief's password")
+    _ = try_change_password(logged_in("admin"), "admin's password", "a thief's password")
     thief = as_user("thief").with_login(try_login("admin", "a thief's password"))
 
     expect reset_admin("a fresh start").exit_code == 0
@@ -74,7 +70,7 @@ test "a change of password or a login that meets reset-admin doesn't outlast it"
       if i == 2 { return try_login("admin", "admin's password") }
       if is_thief_first == (i == 1) { wait(700ms) }
       if i == 0 {
-        return change_password(thief, "admin's password", "a thief's password")
+        return try_change_password(thief, "admin's password", "a thief's password")
       }
 
       expect reset_admin("a fresh start").exit_code == 0
@@ -133,7 +129,7 @@ test "whatever two admins have done, just their latest passwords and sessions wo
         :log_in => _ = admin.log_in()
         :change_password => {
           client = admin.log_in()
-          changed = change_password(client, admin.password, fresh)
+          changed = try_change_password(client, admin.password, fresh)
           admin.take_password(fresh)
           admin.sessions.push((as_user(admin.name).with_login(changed), true))
         }

@@ -3,7 +3,7 @@ import tasks
 import server/scenarios { becomes_true, move_clock }
 import server/test_db
 import ./main { with_server }
-import ./testing/scene { expect_one_winner, race_to_write, run_sql, skip_to }
+import ./testing/scene { expect_one_winner, race_to_write, run_sql, skip_to, statuses }
 import ./testing/school {
   Desk, TestClass, add_class, desk_in, logged_in, new_desk, new_student, new_tablet, post,
 }
@@ -144,8 +144,8 @@ test "answers that two tablets post at once all count, once each" {
     first = new_desk("ann")
     desks = [copy first, Desk { ..copy first, tablet: new_tablet(first.class).client }]
     simulate(only: [], () => {
-      statuses = tasks.map_index(4, i => post(desks[i % 2], "{i / 2}", "3+5", 8 + i / 2).status())
-      expect statuses == [200, 200, 200, 200]
+      replies = tasks.map_index(4, i => post(desks[i % 2], "{i / 2}", "3+5", 8 + i / 2))
+      expect statuses(replies) == [200, 200, 200, 200]
     })
 
     expect saved_answers() == 2

@@ -2,7 +2,7 @@ import tasks
 import server/scenarios { anonymous }
 import ./main { with_server }
 import ./testing/scene { expect_one_winner, race_to_write, run_sql }
-import ./testing/school { logged_in, new_teacher }
+import ./testing/school { logged_in, new_teacher, try_hand_over }
 
 with scenarios
 
@@ -35,10 +35,9 @@ test "a class is its teacher's until the admin hands it over" {
     expect bo.client.get("/classes").int_at("items.size") == 0
     expect bo.client.delete("/classes/1").status() == 404
 
-    to_bo = json.object().put("teacher_id", bo.id).finish()
-    expect bo.client.put("/classes/1/teacher", to_bo).status() == 403
-    expect admin.put("/classes/1/teacher", `{"teacher_id":"nobody"}`).status() == 409
-    expect admin.put("/classes/1/teacher", to_bo).status() == 200
+    expect try_hand_over(bo.client, "/classes/1", bo.id).status() == 403
+    expect try_hand_over(admin, "/classes/1", "nobody").status() == 409
+    expect try_hand_over(admin, "/classes/1", bo.id).status() == 200
     expect ann.delete("/classes/1").status() == 404
     expect bo.client.delete("/classes/1").status() == 204
   })

@@ -5,7 +5,7 @@ import server/db
 import server/scenarios { TestClient, becomes_true, kill, start, wait }
 import server/test_db
 import ./main { with_server }
-import ./testing/scene { race_to_write, run_sql }
+import ./testing/scene { race_to_write, run_sql, statuses }
 import ./testing/school {
   Desk, add_class, desk_in, fact_by_fact, logged_in, move_to, new_desk, new_student, new_teacher,
   post, student_path,
@@ -108,7 +108,7 @@ test "an answer that meets its student's deletion is erased with the rest, or re
       }
     })
 
-    expect replies.map(reply => Int(reply.status())) == [200, 204, 404]
+    expect statuses(replies) == [200, 204, 404]
     expect becomes_true(1m, () => saved("select id from answer").is_empty())
   })
 }
@@ -136,77 +136,77 @@ test "Postgres refuses to put a deleted student back in a class" {
 
 type Step = answer | move | delete_student | delete_class
 type Child = Int where 0 <= it <= 2
-type Room = Int where 0 <= it <= 1
+type ClassIndex = Int where 0 <= it <= 1
 
-// `room` is none once they've been deleted.
-data Pupil { id: Int, room: Room?, answer_ids: List<Text> = [] }
+// `class` is none once they've been deleted.
+data Pupil { id: Int, class: ClassIndex?, answer_ids: List<Text> = [] }
 
 // Two teachers' classes. The admin makes the changes, and each desk is there for its tablet.
-data School { admin: TestClient, desks: List<Desk>, is_deleted: List<Bool>, pupils: List<Pupil> }
+data Model { admin: TestClient, desks: List<Desk>, is_deleted: List<Bool>, pupils: List<Pupil> }
 
-fn new_school() -> School {
+fn new_model() -> Model {
   desks: List<Desk> = [new_desk("ann"), new_desk("bo")]
   pupils: List<Pupil> = [
-    Pupil { id: desks[0].student_id, room: 0 },
-    Pupil { id: desks[1].student_id, room: 1 },
-    Pupil { id: new_student(desks[0].class, "Zoe"), room: 0 },
+    Pupil { id: desks[0].student_id, class: 0 },
+    Pupil { id: desks[1].student_id, class: 1 },
+    Pupil { id: new_student(desks[0].class, "Zoe"), class: 0 },
   ]
-  var school = School { admin: logged_in("admin"), desks, is_deleted: [false, false], pupils }
-  for child in 0..=2 { school.answer(child, "first") }
-  school
+  var model = Model { admin: logged_in("admin"), desks, is_deleted: [false, false], pupils }
+  for child in 0..=2 { model.answer(child, "first") }
+  model
 }
 
-fn School.desk(self, pupil: Pupil, room: Room) -> Desk {
-  Desk { ..copy @desks[room], student_id: pupil.id }
+fn Model.desk(self, pupil: Pupil, class: ClassIndex) -> Desk {
+  Desk { ..copy @desks[class], student_id: pupil.id }
 }
 
-fn School.answer(edit self, child: Child, id: Str) {
-  room = @pupils[child].room else return
-  expect post(@desk(@pupils[child], room), id, "3+5", 8).status() == 200
+fn Model.answer(edit self, child: Child, id: Str) {
+  class = @pupils[child].class else return
+  expect post(@desk(@pupils[child], class), id, "3+5", 8).status() == 200
   @pupils[child].answer_ids.push(id)
 }
 
-fn School.change(edit self, step: Step, child: Child, room: Room) {
-  own = @pupils[child].room
-  address = student_path(@desk(@pupils[child], own else room))
+fn Model.change(edit self, step: Step, child: Child, class: ClassIndex) {
+  own = @pupils[child].class
+  address = student_path(@desk(@pupils[child], own else class))
   match step {
     :answer => panic("that's a tablet's step")
     :move => {
-      can_move = own is not none and not @is_deleted[room]
-      moved = @admin.patch(address, move_to(@desks[room].class))
+      can_move = own is not none and not @is_deleted[class]
+      moved = @admin.patch(address, move_to(@desks[class].class))
       expect moved.status() == if can_move { 200 } else { 404 }
-      if can_move { @pupils[child].room = room }
+      if can_move { @pupils[child].class = class }
     }
     :delete_student => {
       expect @admin.delete(address).status() == if own is none { 404 } else { 204 }
-      @pupils[child].room = none
+      @pupils[child].class = none
     }
     :delete_class => {
-      deleted = @admin.delete(@desks[room].class.path)
-      expect deleted.status() == if @is_deleted[room] { 404 } else { 204 }
-      @is_deleted[room] = true
+      deleted = @admin.delete(@desks[class].class.path)
+      expect deleted.status() == if @is_deleted[class] { 404 } else { 204 }
+      @is_deleted[class] = true
       for edit pupil in @pupils {
-        if pupil.room == room { pupil.room = none }
+        if pupil.class == class { pupil.class = none }
       }
     }
   }
 }
 
 // Each class lists and reaches just its own students, and one that's deleted has none.
-fn School.expect_reach(self) {
+fn Model.expect_reach(self) {
   expect @admin.get("/classes").int_at("items.size") == @is_deleted.count(is_gone => not is_gone)
-  for room in 0..=1 {
-    (path, tablet) = (@desks[room].class.path, @desks[room].tablet)
+  for class in 0..=1 {
+    (path, tablet) = (@desks[class].class.path, @desks[class].tablet)
     lists = [@admin.get("{path}/students"), @admin.get("{path}/progress"), tablet.get("/students")]
-    if @is_deleted[room] {
-      expect lists.map(list => Int(list.status())) == [404, 404, 401]
+    if @is_deleted[class] {
+      expect statuses(lists) == [404, 404, 401]
       continue
     }
 
-    size = @pupils.count(pupil => pupil.room == room)
+    size = @pupils.count(pupil => pupil.class == class)
     expect lists.all(list => list.int_at("items.size") == size)
-    for pupil in @pupils.filter(pupil => pupil.room != room) {
-      desk = @desk(pupil, room)
+    for pupil in @pupils.filter(pupil => pupil.class != class) {
+      desk = @desk(pupil, class)
       for refused in [
         @admin.get("{student_path(desk)}/progress"),
         @admin.put("{student_path(desk)}/plan", "\{}"),
@@ -220,8 +220,8 @@ fn School.expect_reach(self) {
 }
 
 // The database has all that belongs to the students who are left, and nothing of the others.
-fn School.is_erased(self) -> Bool {
-  left = @pupils.filter(pupil => pupil.room is not none)
+fn Model.is_erased(self) -> Bool {
+  left = @pupils.filter(pupil => pupil.class is not none)
   ids = left.map(pupil => "{pupil.id}")
   answers = left.flat_map(pupil => pupil.answer_ids.map(id => "{pupil.id} {id}"))
   saved("select student_id || ' ' || id from answer") == answers.sorted()
@@ -231,20 +231,20 @@ fn School.is_erased(self) -> Bool {
 
 // With true, the server is killed before it can have erased anything for that step.
 test "no change waits for a history, and in the end just the deleted students' answers are gone" (
-  steps: [(Step, Child, Room, Bool); 5],
+  steps: [(Step, Child, ClassIndex, Bool); 5],
 ) {
   set_time_limit(10m)
   with_server(() => {
-    var school = new_school()
-    for n, (step, child, room, is_killed) in steps {
+    var model = new_model()
+    for n, (step, child, class, is_killed) in steps {
       if step is :answer {
-        school.answer(child, "{n}")
+        model.answer(child, "{n}")
         continue
       }
 
-      school = with_answers_held(() => {
-        var changed = copy school
-        changed.change(step, child, room)
+      model = with_answers_held(() => {
+        var changed = copy model
+        changed.change(step, child, class)
         changed.expect_reach()
         if is_killed { kill() }
         changed
@@ -253,7 +253,7 @@ test "no change waits for a history, and in the end just the deleted students' a
       if is_killed { start([]) }
     }
 
-    expect becomes_true(2m, () => school.is_erased())
-    school.expect_reach()
+    expect becomes_true(2m, () => model.is_erased())
+    model.expect_reach()
   })
 }

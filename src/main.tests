@@ -14,8 +14,14 @@ pub fn with_server(scene: fn()) {
   test_db.run(main, database.Migrations.steps, settings: test_settings, scene)
 }
 
-// The server starts on rows that were saved by a build which had only the first migrations.
-pub fn with_old_rows(migration_count: Size, inserts: [Sql], scene: fn()) {
-  steps = database.Migrations.steps[..migration_count]
+// Each had only the first of today's migrations. The comments name the first that it lacked.
+pub table OldBuild             | migration_count: Size {
+  before_hand_overs_ended_keys | 11  // create_teacher_key
+  before_plans                 | 14  // add_class_plan
+}
+
+// The server starts on rows that were saved by an older build.
+pub fn with_old_rows(build: OldBuild, inserts: [Sql], scene: fn()) {
+  steps = database.Migrations.steps[..build.migration_count]
   test_db.run(main, steps, settings: test_settings, inserts: inserts, scene)
 }

@@ -6,7 +6,7 @@ import server/scenarios { move_clock }
 import ./main { with_server }
 import ./progress { Answer, Outcome, Progress }
 import ./testing/in_memory { fact }
-import ./testing/school { Desk, drilled, new_room, plan_class, plan_student, post, student_path }
+import ./testing/school { Desk, drilled, fact_by_fact, new_room, plan_class, plan_student, post }
 
 with scenarios
 
@@ -100,10 +100,6 @@ fn Pupil.answer(edit self, step: Int, asked: facts.Fact, outcome: Outcome, day: 
   _ = @answered_today.push_unique(asked.family())
 }
 
-fn Pupil.fact_by_fact(self) -> Text {
-  @desk.class.teacher.get("{student_path(@desk)}/progress").body
-}
-
 // Max starts with five families mastered and due, since 14 steps are too few to get there.
 fn Pupil.master_five(edit self, edit today: Int) {
   for day in 0..5 {
@@ -133,7 +129,7 @@ test "drills follow the plans, and plans leave progress alone" (
     var today = Int((Date.of(2027, 3, 1) else panic("it's a date")).day_number())
     pupils[0].master_five(edit today)
     for n, step in steps {
-      before = pupils.map(pupil => pupil.fact_by_fact())
+      before = pupils.map(pupil => fact_by_fact(pupil.desk))
       match step {
         :set_class(chosen) => {
           _ = plan_class(room.class, chosen.body())
@@ -160,7 +156,7 @@ test "drills follow the plans, and plans leave progress alone" (
       }
 
       if step is :set_class(_) | :set_own(_, _, _) {
-        expect pupils.map(pupil => pupil.fact_by_fact()) == before
+        expect pupils.map(pupil => fact_by_fact(pupil.desk)) == before
       }
 
       for pupil in pupils {

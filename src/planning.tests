@@ -6,7 +6,7 @@ import ./main { with_old_rows, with_server }
 import ./testing/scene { race_to_write }
 import ./testing/school {
   Desk, TestClass, add_class, drilled, logged_in, new_class, new_room, new_tablet, new_teacher,
-  plan_class, plan_student, post, student_path, student_reply,
+  plan_class, plan_student, post, student_path, student_reply, try_hand_over,
 }
 
 with scenarios
@@ -170,8 +170,7 @@ test "plans are for the class's teacher and the admin, and go with the class whe
     expect ann.get(elsewhere).status() == 404 and ann.put(elsewhere, "\{}").status() == 404
     expect admin.put("{student_path(room.max)}/plan", `{"families_per_day":3}`).status() == 200
 
-    to_bo = json.object().put("teacher_id", bo.id).finish()
-    expect admin.put("{room.class.path}/teacher", to_bo).status() == 200
+    expect try_hand_over(admin, room.class.path, bo.id).status() == 200
     for (path, saved) in plans {
       expect ann.get(path).status() == 404 and ann.put(path, "\{}").status() == 404
       expect bo.client.get(path).body == saved
@@ -230,7 +229,7 @@ const school_before_plans: [Sql] = [
 ]
 
 test "older data has no plans, and its answers from today use places" {
-  with_old_rows(14, school_before_plans, () => {
+  with_old_rows(:before_plans, school_before_plans, () => {
     class = TestClass { teacher_name: "admin", teacher: logged_in("admin"), path: "/classes/1" }
     zoe = Desk { class, tablet: new_tablet(class).client, student_id: 1 }
     expect student_reply(zoe).int_at("in_force.time_limit_ms") == 4000

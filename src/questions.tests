@@ -1,7 +1,7 @@
 import tasks
 import server/scenarios { move_clock }
 import ./main { with_server }
-import ./testing/scene { skip_to }
+import ./testing/scene { skip_to, statuses }
 import ./testing/school {
   Desk, drilled, fact_by_fact, new_desk, new_room, new_student, new_tablet, next, plan_class,
   plan_student, post, recall_family, student_path,
@@ -155,8 +155,8 @@ test "two tablets that use a student's last place at once both count, and can bo
     _ = plan_class(room.class, `{"topics":["doubles"],"families_per_day":1}`)
     desks = [copy room.zoe, Desk { ..copy room.zoe, tablet: new_tablet(room.class).client }]
     simulate(only: [], () => {
-      statuses = tasks.map_index(2, i => post(desks[i], "{i}", ["2+2", "1+1"][i], 9).status())
-      expect statuses == [200, 200]
+      replies = tasks.map_index(2, i => post(desks[i], "{i}", ["2+2", "1+1"][i], 9))
+      expect statuses(replies) == [200, 200]
     })
 
     expect drilled(room.zoe) == "[1,1,2] [2,2,4]"

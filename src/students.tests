@@ -2,7 +2,7 @@ import tasks
 import server/scenarios { Reply, TestClient, becomes_true, move_clock, wait }
 import server/test_db
 import ./main { with_server }
-import ./testing/scene { expect_one_winner, race_to_write, run_sql, saved_progress }
+import ./testing/scene { expect_one_winner, race_to_write, run_sql, saved_progress, statuses }
 import ./testing/school {
   Desk, TestClass, add_class, desk_in, drilled, fact_by_fact, logged_in, move_to, new_class,
   new_room, new_student, new_tablet, plan_class, plan_student, post, recall_family, student_path,
@@ -94,11 +94,9 @@ test "a class has at most 200 students, even if several are added at once" {
     class = new_class("ann")
     for n in 0..199 { _ = new_student(class, "Student {n}") }
     path = "{class.path}/students"
-    statuses = simulate(
-      only: [],
-      () => tasks.map_index(3, _ => class.teacher.post(path, `{"name":"Zoe"}`).status()),
-    )
-    expect statuses.sorted() == [201, 409, 409]
+    replies =
+      simulate(only: [], () => tasks.map_index(3, _ => class.teacher.post(path, `{"name":"Zoe"}`)))
+    expect statuses(replies).sorted() == [201, 409, 409]
   })
 }
 
@@ -317,8 +315,6 @@ test "deleting the old class leaves a student who has moved alone" {
     expect test_db.rows("select id from answer order by id") == [["a"], ["b"]]
   })
 }
-
-fn statuses(replies: [Reply]) -> List<Int> { replies.map(reply => Int(reply.status())) }
 
 // The two who move come from different classes, so only 2C's lock can make them take turns.
 test "of two students who are moved and one who's added at once, one gets the last place" {

@@ -6,10 +6,10 @@ import server/scenarios {
 }
 import server/test_db
 import ./main { with_old_rows, with_server }
-import ./testing/scene { expect_one_winner, race_to_write, run_sql, saved_progress }
+import ./testing/scene { expect_one_winner, race_to_write, run_sql, saved_progress, statuses }
 import ./testing/school {
   Desk, TestClass, TestTablet, TestTeacher, add_class, joined, logged_in, new_class, new_student,
-  new_tablet, new_teacher, post, taught_by, try_login,
+  new_tablet, new_teacher, post, taught_by, try_change_password, try_hand_over, try_login,
 }
 
 with scenarios
@@ -88,7 +88,7 @@ test "a key that's made while its class is being deleted doesn't outlast the cla
       class.teacher.post("{class.path}/tablets", `{"name":"Red","password":"ann's password"}`)
     })
 
-    expect replies.map(reply => reply.status()) == [201, 204, 404]
+    expect statuses(replies) == [201, 204, 404]
     expect as_user("Red").with_login(replies[0], token_at: "key").get("/students").status() == 401
   })
 }
@@ -111,16 +111,15 @@ fn new_school() -> School {
   School { admin: logged_in("admin"), ann, bo, class, zoe, red, blue }
 }
 
-fn School.hand_to(self, teacher_id: Str) -> Reply {
-  @admin.put("{@class.path}/teacher", json.object().put("teacher_id", teacher_id).finish())
-}
+fn School.hand_to(self, teacher_id: Str) -> Reply { try_hand_over(@admin, @class.path, teacher_id) }
 
 // Posts an answer to 3+5 for Zoe.
 fn School.answer(self, tablet: TestTablet, id: Str, given: Int = 8) -> Reply {
   post(Desk { class: @class, tablet: tablet.client, student_id: @zoe }, id, "3+5", given)
 }
 
-fn statuses(tablets: [TestTablet]) -> List<Int> {
+// 200 for each whose key works, and 401 for each whose key has ended.
+fn key_statuses(tablets: [TestTablet]) -> List<Int> {
   tablets.map(tablet => Int(tablet.client.get("/students").status()))
 }
 
@@ -180,7 +179,7 @@ test "a hand-over leaves the admin's keys, and other classes'" {
     green = new_tablet(taught_by(school.class, "admin"))
     gold = new_tablet(add_class("ann", school.ann.client))
     expect school.hand_to(school.bo.id).int_at("ended_tablets") == 2
-    expect statuses([green, gold]) == [200, 200]
+    expect key_statuses([green, gold]) == [200, 200]
     expect school.tablet_ids() == [green.id]
   })
 }
@@ -189,9 +188,8 @@ test "the admin's keys outlast a hand-over of the admin's own class" {
   with_server(() => {
     (class, bo) = (add_class("admin", logged_in("admin")), new_teacher("bo"))
     green = new_tablet(class)
-    handed =
-      class.teacher.put("{class.path}/teacher", json.object().put("teacher_id", bo.id).finish())
-    expect handed.int_at("ended_tablets") == 0 and statuses([green]) == [200]
+    handed = try_hand_over(class.teacher, class.path, bo.id)
+    expect handed.int_at("ended_tablets") == 0 and key_statuses([green]) == [200]
   })
 }
 
@@ -201,8 +199,8 @@ test "a hand-over to the same teacher ends nothing, and nor does one that fails"
     same = school.hand_to(school.ann.id)
     expect same.status() == 200 and same.int_at("ended_tablets") == 0
     expect school.hand_to("nobody").status() == 409
-    expect school.admin.put("/classes/99/teacher", `{"teacher_id":"nobody"}`).status() == 404
-    expect statuses([school.red, school.blue]) == [200, 200]
+    expect try_hand_over(school.admin, "/classes/99", "nobody").status() == 404
+    expect key_statuses([school.red, school.blue]) == [200, 200]
     expect school.hand_to(school.bo.id).int_at("ended_tablets") == 2
   })
 }
@@ -213,7 +211,7 @@ test "handing a class back doesn't bring its keys back" {
     _ = school.hand_to(school.bo.id)
     pink = new_tablet(taught_by(school.class, "bo"))
     expect school.hand_to(school.ann.id).int_at("ended_tablets") == 1
-    expect statuses([school.red, school.blue, pink]) == [401, 401, 401]
+    expect key_statuses([school.red, school.blue, pink]) == [401, 401, 401]
   })
 }
 
@@ -290,7 +288,7 @@ test "a class and its keys are handed over together, whatever fails" {
     expect becomes_true(2m, () => school.bo.client.get("/classes").end is :status(200))
     is_bos = school.bo.client.get("/classes").int_at("items.size") == 1
     if handed.end is :status(200) { expect is_bos }
-    expect statuses([school.red, school.blue]) == if is_bos { [401, 401] } else { [200, 200] }
+    expect key_statuses([school.red, school.blue]) == if is_bos { [401, 401] } else { [200, 200] }
   })
 }
 
@@ -324,7 +322,7 @@ test "an ordinary reset ends no keys" {
         .put("ended_tablets", 0)
         .put("code", reset.text_at("code"))
         .finish()
-    expect statuses([school.red, school.blue]) == [200, 200]
+    expect key_statuses([school.red, school.blue]) == [200, 200]
   })
 }
 
@@ -338,9 +336,9 @@ test "a reset can end all of the keys that the teacher added, for good, and no o
     expect reset.status() == 201 and reset.int_at("ended_tablets") == 3
 
     tablets = [copy school.red, copy school.blue, gold, copy green, pink]
-    expect statuses(tablets) == [401, 401, 401, 200, 200]
+    expect key_statuses(tablets) == [401, 401, 401, 200, 200]
     _ = joined("ann", reset)
-    expect statuses(tablets) == [401, 401, 401, 200, 200]
+    expect key_statuses(tablets) == [401, 401, 401, 200, 200]
     expect school.tablet_ids() == [green.id]
   })
 }
@@ -358,7 +356,7 @@ test "a reset with a bad field is refused, and resets nothing" {
     }
 
     expect school.ann.client.get("/classes").status() == 200
-    expect statuses([school.red, school.blue]) == [200, 200]
+    expect key_statuses([school.red, school.blue]) == [200, 200]
   })
 }
 
@@ -391,17 +389,13 @@ test "a key is counted once when a hand-over, a reset and its revoking meet" {
 
     counts = [replies[0].int_at("ended_tablets"), replies[1].int_at("ended_tablets")]
     expect counts == [[2, 0], [0, 2], [1, 0]][first]
-    expect statuses([school.red, school.blue]) == [401, 401]
+    expect key_statuses([school.red, school.blue]) == [401, 401]
   })
 }
 
 // The new password is the same as the old, so that the other helpers can go on using it.
-fn change_password(client: TestClient, name: Str, end_tablets: Bool) -> Reply {
-  body = json.object()
-    .put("old_password", "{name}'s password")
-    .put("password", "{name}'s password")
-    .put("end_tablets", end_tablets)
-  client.post("/password", body.finish())
+fn renew_password(client: TestClient, name: Str, end_tablets: Bool) -> Reply {
+  try_change_password(client, "{name}'s password", "{name}'s password", end_tablets)
 }
 
 test "a change of password can end the keys that the caller added, and no others" {
@@ -412,11 +406,8 @@ test "a change of password can end the keys that the caller added, and no others
       new_tablet(add_class("ann", class.teacher)),
       new_tablet(taught_by(class, "admin")),
     ]
-    plain = class.teacher.post(
-      "/password",
-      `{"old_password":"ann's password","password":"the second secret"}`,
-    )
-    expect plain.int_at("ended_tablets") == 0 and statuses(tablets) == [200, 200, 200]
+    plain = try_change_password(class.teacher, "ann's password", "the second secret")
+    expect plain.int_at("ended_tablets") == 0 and key_statuses(tablets) == [200, 200, 200]
 
     ann = as_user("ann").with_login(plain)
     for (old_password, password, end_tablets, status) in [
@@ -429,13 +420,10 @@ test "a change of password can end the keys that the caller added, and no others
       body = "\{\"old_password\":\"{old_password}\",\"password\":\"{password}\",\"end_tablets\":{end_tablets}}"
       expect (body, Int(ann.post("/password", body).status())) == (body, status)
       expect try_login("ann", "the second secret").status() == 200
-      expect statuses(tablets) == [200, 200, 200]
+      expect key_statuses(tablets) == [200, 200, 200]
     }
 
-    changed = ann.post(
-      "/password",
-      `{"old_password":"the second secret","password":"the third secret","end_tablets":true}`,
-    )
+    changed = try_change_password(ann, "the second secret", "the third secret", end_tablets: true)
     expect changed.status() == 200
     expect changed.body
       == json.object()
@@ -450,17 +438,18 @@ test "a change of password can end the keys that the caller added, and no others
         .put("token", changed.text_at("token"))
         .finish()
     expect try_login("ann", "the third secret").status() == 200
-    expect statuses(tablets) == [401, 401, 200]
+    expect key_statuses(tablets) == [401, 401, 200]
 
-    expect change_password(logged_in("admin"), "admin", true).int_at("ended_tablets") == 1
-    expect statuses(tablets) == [401, 401, 401]
+    expect renew_password(logged_in("admin"), "admin", end_tablets: true).int_at("ended_tablets")
+      == 1
+    expect key_statuses(tablets) == [401, 401, 401]
   })
 }
 
 test "no answer is saved through a key once the change of password that ended it has been answered" {
   with_server(() => {
     school = new_school()
-    school.expect_no_late_answer(() => change_password(school.ann.client, "ann", true))
+    school.expect_no_late_answer(() => renew_password(school.ann.client, "ann", end_tablets: true))
   })
 }
 
@@ -473,7 +462,7 @@ test "a tablet that's added during a change of password is refused, or ended wit
     body = json.object().put("name", "Pink").put("password", "{name}'s password").finish()
     replies = race_to_write("st_key", i => {
       wait(300ms * i)
-      if i == 1 { return change_password(owner, name, true) }
+      if i == 1 { return renew_password(owner, name, end_tablets: true) }
       thief.post("{school.class.path}/tablets", body)
     })
 
@@ -487,12 +476,20 @@ test "a password and its keys change together, whatever fails" {
   set_time_limit(5m)
   with_server(() => {
     school = new_school()
-    body = `{"old_password":"ann's password","password":"a better password","end_tablets":true}`
-    changed = simulate(() => school.ann.client.post("/password", body))
+    changed = simulate(() => {
+      try_change_password(
+        school.ann.client,
+        "ann's password",
+        "a better password",
+        end_tablets: true,
+      )
+    })
+
     expect becomes_true(2m, () => school.bo.client.get("/classes").end is :status(200))
     is_changed = try_login("ann", "a better password").status() == 200
     if changed.end is :status(200) { expect is_changed }
-    expect statuses([school.red, school.blue]) == if is_changed { [401, 401] } else { [200, 200] }
+    expect key_statuses([school.red, school.blue])
+      == if is_changed { [401, 401] } else { [200, 200] }
   })
 }
 
@@ -504,8 +501,9 @@ test "an admin's change of password ends their keys to every class, but not anot
       ["admin", "head"].map(name => new_tablet(taught_by(class, name)))
     })
 
-    expect change_password(logged_in("admin"), "admin", true).int_at("ended_tablets") == 2
-    expect statuses(tablets) == [401, 200, 401, 200]
+    expect renew_password(logged_in("admin"), "admin", end_tablets: true).int_at("ended_tablets")
+      == 2
+    expect key_statuses(tablets) == [401, 200, 401, 200]
   })
 }
 
@@ -528,7 +526,7 @@ const old_school: [Sql] = [
     """,
 ]
 
-fn old_statuses(names: [Str]) -> List<Int> {
+fn old_key_statuses(names: [Str]) -> List<Int> {
   names.map(name => {
     Int(
       as_user(name).with_header("authorization", "Bearer tablet_{name}").get("/students").status()
@@ -537,28 +535,28 @@ fn old_statuses(names: [Str]) -> List<Int> {
 }
 
 test "in older data, a key ends unless it was added by its class's teacher or the admin" {
-  with_old_rows(11, old_school, () => {
+  with_old_rows(:before_hand_overs_ended_keys, old_school, () => {
     admin = logged_in("admin")
-    expect old_statuses(["red", "blue", "gray"]) == [401, 401, 401]
-    expect old_statuses(["green", "pink", "gold", "teal"]) == [200, 200, 200, 200]
+    expect old_key_statuses(["red", "blue", "gray"]) == [401, 401, 401]
+    expect old_key_statuses(["green", "pink", "gold", "teal"]) == [200, 200, 200, 200]
     listed = admin.get("/classes/1/tablets")
     expect listed.int_at("items.size") == 2 and listed.contains("green") and listed.contains("pink")
 
     // Those that are left end as newer keys do.
-    expect admin.put("/classes/1/teacher", `{"teacher_id":"ann"}`).int_at("ended_tablets") == 1
-    expect admin.put("/classes/3/teacher", `{"teacher_id":"ann"}`).int_at("ended_tablets") == 0
-    expect old_statuses(["red", "pink", "green", "gold", "teal"]) == [401, 401, 200, 200, 200]
+    expect try_hand_over(admin, "/classes/1", "ann").int_at("ended_tablets") == 1
+    expect try_hand_over(admin, "/classes/3", "ann").int_at("ended_tablets") == 0
+    expect old_key_statuses(["red", "pink", "green", "gold", "teal"]) == [401, 401, 200, 200, 200]
     expect admin.post("/teachers/ann/reset", `{"end_tablets":true}`).int_at("ended_tablets") == 1
-    expect old_statuses(["green", "gold", "teal"]) == [200, 401, 200]
+    expect old_key_statuses(["green", "gold", "teal"]) == [200, 401, 200]
   })
 }
 
 test "in older data, an admin's change of password ends the keys that they had added" {
-  with_old_rows(11, old_school, () => {
+  with_old_rows(:before_hand_overs_ended_keys, old_school, () => {
     expect run_command("ADMIN_NAME=head ADMIN_PASSWORD=\"head's password\" reset-admin").exit_code
       == 0
-    expect change_password(logged_in("head"), "head", true).int_at("ended_tablets") == 2
-    expect old_statuses(["green", "teal", "pink", "gold"]) == [401, 401, 200, 200]
+    expect renew_password(logged_in("head"), "head", end_tablets: true).int_at("ended_tablets") == 2
+    expect old_key_statuses(["green", "teal", "pink", "gold"]) == [401, 401, 200, 200]
   })
 }
 
@@ -585,11 +583,11 @@ type Step =
   | remove
 
 type Person = Int where 0 <= it <= 2
-type Room = Int where 0 <= it <= 1
+type ClassIndex = Int where 0 <= it <= 1
 
 const the_admin = 2
 
-data Added { tablet: TestTablet, room: Room, adder: Person, is_ended: Bool = false }
+data Added { tablet: TestTablet, class: ClassIndex, adder: Person, is_ended: Bool = false }
 
 // What the rules say of a school with two classes, beside the clients that call the server.
 data Model {
@@ -609,22 +607,27 @@ fn new_model() -> Model {
     TestTeacher { id: admin.get("/teachers").text_at("items.0.id"), client: admin },
   ]
   var model = Model { people, desks: [], teacher_of: [0, 0] }
-  for room in 0..=1 {
-    class = add_class("ann", people[0].client)
-    model.desks.push(Desk { class, tablet: anonymous(), student_id: new_student(class, "Zoe") })
-    model.add(room, 0)
+  for class in 0..=1 {
+    added = add_class("ann", people[0].client)
+    model.desks.push(Desk {
+      class: added,
+      tablet: anonymous(),
+      student_id: new_student(added, "Zoe"),
+    })
+
+    model.add(class, 0)
   }
 
   model
 }
 
-fn Model.add(edit self, room: Room, adder: Person) {
-  path = copy @desks[room].class.path
+fn Model.add(edit self, class: ClassIndex, adder: Person) {
+  path = copy @desks[class].class.path
   tablet =
     new_tablet(TestClass { teacher_name: name_of(adder), teacher: @people[adder].client, path })
-  desk = Desk { ..copy @desks[room], tablet: tablet.client }
+  desk = Desk { ..copy @desks[class], tablet: tablet.client }
   expect post(desk, tablet.id, "3+5", 8).status() == 200
-  @keys.push(Added { tablet, room, adder })
+  @keys.push(Added { tablet, class, adder })
 }
 
 // Returns how many of them were working.
@@ -637,25 +640,25 @@ fn Model.end_keys(edit self, should_end: fn(Added) -> Bool) -> Int {
   count
 }
 
-fn Model.take_step(edit self, step: Step, room: Room, person: Person) {
-  (admin, path) = (copy @people[the_admin].client, copy @desks[room].class.path)
-  (id, outgoing) = (copy @people[person].id, @teacher_of[room])
+fn Model.take_step(edit self, step: Step, class: ClassIndex, person: Person) {
+  (admin, path) = (copy @people[the_admin].client, copy @desks[class].class.path)
+  (id, outgoing) = (copy @people[person].id, @teacher_of[class])
   match step {
-    :add => @add(room, outgoing)
-    :add_as_admin => @add(room, the_admin)
+    :add => @add(class, outgoing)
+    :add_as_admin => @add(class, the_admin)
     :revoke => {
-      lost = copy (@keys.last_where(key => key.room == room and not key.is_ended) else return)
+      lost = copy (@keys.last_where(key => key.class == class and not key.is_ended) else return)
       expect admin.delete("{path}/tablets/{lost.tablet.id}").status() == 204
       _ = @end_keys(key => key.tablet.id == lost.tablet.id)
     }
     :hand_over => {
-      handed = admin.put("{path}/teacher", json.object().put("teacher_id", id).finish())
+      handed = try_hand_over(admin, path, id)
       ends_keys = person != outgoing and outgoing != the_admin
-      ended = @end_keys(key => ends_keys and key.room == room and key.adder == outgoing)
+      ended = @end_keys(key => ends_keys and key.class == class and key.adder == outgoing)
       expect handed.status() == 200 and handed.int_at("ended_tablets") == ended
-      @teacher_of[room] = person
+      @teacher_of[class] = person
     }
-    :hand_to_nobody => expect admin.put("{path}/teacher", `{"teacher_id":"nobody"}`).status() == 409
+    :hand_to_nobody => expect try_hand_over(admin, path, "nobody").status() == 409
     :reset | :reset_and_end => {
       ends_keys = step is :reset_and_end
       reset =
@@ -671,7 +674,7 @@ fn Model.take_step(edit self, step: Step, room: Room, person: Person) {
     }
     :change_password | :change_and_end => {
       ends_keys = step is :change_and_end
-      changed = change_password(@people[person].client, name_of(person), ends_keys)
+      changed = renew_password(@people[person].client, name_of(person), ends_keys)
       ended = @end_keys(key => ends_keys and key.adder == person)
       expect changed.int_at("ended_tablets") == ended
       @people[person].client = as_user(name_of(person)).with_login(changed)
@@ -690,29 +693,29 @@ fn Model.expect_keys(self) {
 
     // The harm, said without the rules for which keys end.
     if status == 200 {
-      expect key.adder == @teacher_of[key.room] or key.adder == the_admin
+      expect key.adder == @teacher_of[key.class] or key.adder == the_admin
     }
 
     expect status == if key.is_ended { 401 } else { 200 }
   }
 
-  for room, desk in @desks {
+  for class, desk in @desks {
     listed = @people[the_admin].client.get("{desk.class.path}/tablets")
-    working = @keys.filter(key => key.room == room and not key.is_ended)
+    working = @keys.filter(key => key.class == class and not key.is_ended)
     expect listed.int_at("items.size") == working.size
     expect working.all(key => listed.contains(key.tablet.id))
   }
 }
 
 test "just the keys that should work do, whatever happens to the classes and their teachers" (
-  steps: [(Step, Room, Person); 10],
+  steps: [(Step, ClassIndex, Person); 10],
 ) {
   set_time_limit(10m)
   with_server(() => {
     var model = new_model()
-    for (step, room, person) in steps {
+    for (step, class, person) in steps {
       before = saved_progress()
-      model.take_step(step, room, person)
+      model.take_step(step, class, person)
       model.expect_keys()
       if step is not :add | :add_as_admin { expect saved_progress() == before }
     }

@@ -2,7 +2,7 @@ import json
 import server/scenarios { as_user, move_clock }
 import ./main { with_server }
 import ./testing/scene { expect_one_winner, race_to_write }
-import ./testing/school { logged_in, new_teacher, try_join, try_login }
+import ./testing/school { logged_in, new_teacher, try_change_password, try_join, try_login }
 
 with scenarios
 
@@ -119,8 +119,7 @@ test "of three teachers of one name who are added at once, one gets an account" 
 test "a teacher changes their password, and logs out" {
   with_server(() => {
     ann = new_teacher("ann").client
-    changed =
-      ann.post("/password", `{"old_password":"ann's password","password":"a better password"}`)
+    changed = try_change_password(ann, "ann's password", "a better password")
     expect try_login("ann", "ann's password").status() == 401
     again = as_user("ann").with_login(changed)
     expect again.post("/logout", "").status() == 204

@@ -36,9 +36,11 @@ pub fn race_to_write(table_name: Sql, call: concurrent fn(Int) -> Reply) -> List
   replies
 }
 
+pub fn statuses(replies: [Reply]) -> List<Int> { replies.map(reply => Int(reply.status())) }
+
 // Of three calls for the last place, one got it and the others were refused with `code`.
 pub fn expect_one_winner(replies: [Reply], status: Int, code: Str) {
-  expect replies.map(reply => Int(reply.status())).sorted() == [status, 409, 409]
+  expect statuses(replies).sorted() == [status, 409, 409]
   expect replies.count(reply => reply.contains(code)) == 2
 }
 

@@ -18,6 +18,18 @@ pub fn try_join(code: Str, password: Str) -> Reply {
   anonymous().post("/join", json.object().put("code", code).put("password", password).finish())
 }
 
+// With no `end_tablets`, the request leaves that field out.
+pub fn try_change_password(
+  caller: TestClient,
+  from: Str,
+  to: Str,
+  end_tablets: Bool? = none,
+) -> Reply {
+  var body = json.object().put("old_password", from).put("password", to)
+  if end_tablets is some(ends) { body = body.put("end_tablets", ends) }
+  caller.post("/password", body.finish())
+}
+
 pub data TestTeacher { id: Text, client: TestClient }
 
 // Uses the code from an invitation or a reset.
@@ -46,6 +58,10 @@ pub fn add_class(teacher_name: Str, teacher: TestClient) -> TestClass {
 // The class, for someone else to call.
 pub fn taught_by(class: TestClass, name: Str) -> TestClass {
   TestClass { teacher_name: name, teacher: logged_in(name), path: class.path }
+}
+
+pub fn try_hand_over(caller: TestClient, class_path: Str, teacher_id: Str) -> Reply {
+  caller.put("{class_path}/teacher", json.object().put("teacher_id", teacher_id).finish())
 }
 
 // The body that moves a student to this class.
@@ -126,6 +142,7 @@ pub fn drilled(desk: Desk) -> Text {
   List.filled_by(reply.int_at("items.size"), i => reply.json_at("items.{i}.family")).join(" ")
 }
 
+// The student's own report.
 pub fn fact_by_fact(desk: Desk) -> Text {
   desk.class.teacher.get("{student_path(desk)}/progress").body
 }

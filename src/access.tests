@@ -258,18 +258,6 @@ test "an old teacher's change can't be saved after their class has been handed o
   })
 }
 
-test "a key outlasts an ordinary reset of the teacher who added it, but not their leaving" {
-  with_server(() => {
-    (admin, ann, bo) = (logged_in("admin"), new_teacher("ann"), new_teacher("bo"))
-    desk = desk_in(add_class("ann", ann.client))
-    expect admin.post("/teachers/{ann.id}/reset", "").status() == 201
-    expect post(desk, "a", "3+5", 8).status() == 200
-    expect try_hand_over(logged_in("admin"), desk.class.path, bo.id).status() == 200
-    expect admin.delete("/teachers/{ann.id}").status() == 204
-    expect post(desk, "b", "3+5", 8).status() == 401
-  })
-}
-
 // A count, an order or a refusal could give these away without showing them.
 test "nobody outside a class can learn a student's name, or that they've answered" {
   set_time_limit(10m)

@@ -1,11 +1,9 @@
 import error
 import json
 import sql
-import server/scenarios {
-  Reply, TestClient, anonymous, as_user, becomes_true, run_command, start, wait,
-}
-import server/test_db
+import server/scenarios { anonymous, as_user, becomes_true, run_command, start, wait }
 import ./main { with_old_rows, with_server }
+import ./testing/keys { key_statuses, new_school, renew_password }
 import ./testing/scene { expect_one_winner, race_to_write, run_sql, saved_progress, statuses }
 import ./testing/school {
   Desk, TestClass, TestTablet, TestTeacher, add_class, joined, logged_in, new_class, new_student,
@@ -91,311 +89,6 @@ test "a key that's made while its class is being deleted doesn't outlast the cla
     expect statuses(replies) == [201, 204, 404]
     expect as_user("Red").with_login(replies[0], token_at: "key").get("/students").status() == 401
   })
-}
-
-// Ann teaches the class, which has the student Zoe. She has added its tablets Red and Blue.
-data School {
-  admin: TestClient,
-  ann: TestTeacher,
-  bo: TestTeacher,
-  class: TestClass,
-  zoe: Int,
-  red: TestTablet,
-  blue: TestTablet,
-}
-
-fn new_school() -> School {
-  (ann, bo) = (new_teacher("ann"), new_teacher("bo"))
-  class = add_class("ann", ann.client)
-  (zoe, red, blue) = (new_student(class, "Zoe"), new_tablet(class), new_tablet(class))
-  School { admin: logged_in("admin"), ann, bo, class, zoe, red, blue }
-}
-
-fn School.hand_to(self, teacher_id: Str) -> Reply { try_hand_over(@admin, @class.path, teacher_id) }
-
-// Posts an answer to 3+5 for Zoe.
-fn School.answer(self, tablet: TestTablet, id: Str, given: Int = 8) -> Reply {
-  post(Desk { class: @class, tablet: tablet.client, student_id: @zoe }, id, "3+5", given)
-}
-
-// 200 for each whose key works, and 401 for each whose key has ended.
-fn key_statuses(tablets: [TestTablet]) -> List<Int> {
-  tablets.map(tablet => Int(tablet.client.get("/students").status()))
-}
-
-fn School.tablet_ids(self) -> List<Text> {
-  listed = @admin.get("{@class.path}/tablets")
-  List.filled_by(listed.int_at("items.size"), i => listed.text_at("items.{i}.id"))
-}
-
-test "a teacher who has left can't reach their old class with a key that they kept" {
-  with_server(() => {
-    school = new_school()
-    (bo, path) = (copy school.bo.client, copy school.class.path)
-    expect school.hand_to(school.bo.id).status() == 200
-    expect school.admin.delete("/teachers/{school.ann.id}").status() == 204
-    expect bo.post("{path}/students", `{"name":"Max"}`).status() == 201
-
-    expect school.red.client.get("/students").status() == 401
-    expect school.answer(school.red, "a", 7).status() == 401
-    expect bo.get("{path}/progress").int_at("items.1.shaky.size") == 0
-  })
-}
-
-test "a hand-over ends the outgoing teacher's keys on every route, and keeps their answers" {
-  with_server(() => {
-    school = new_school()
-    progress = "{school.class.path}/students/{school.zoe}/progress"
-    expect school.answer(school.red, "a").status() == 200
-    before = school.ann.client.get(progress).body
-
-    handed = school.hand_to(school.bo.id)
-    expect handed.status() == 200
-    expect handed.body
-      == json.object()
-        .put("id", 1)
-        .put("teacher_id", school.bo.id)
-        .put("name", "ann's class")
-        .put("time_limit_ms", 3000)
-        .put("ended_tablets", 2)
-        .finish()
-
-    for tablet in [copy school.red, copy school.blue] {
-      expect tablet.client.get("/students").status() == 401
-      expect tablet.client.get("/students/{school.zoe}/next").status() == 401
-      expect school.answer(tablet, "a").status() == 401
-      expect school.answer(tablet, "b").status() == 401
-    }
-
-    expect school.bo.client.get("{school.class.path}/tablets").int_at("items.size") == 0
-    expect school.bo.client.get(progress).body == before
-    expect school.answer(new_tablet(taught_by(school.class, "bo")), "b").status() == 200
-  })
-}
-
-test "a hand-over leaves the admin's keys, and other classes'" {
-  with_server(() => {
-    school = new_school()
-    green = new_tablet(taught_by(school.class, "admin"))
-    gold = new_tablet(add_class("ann", school.ann.client))
-    expect school.hand_to(school.bo.id).int_at("ended_tablets") == 2
-    expect key_statuses([green, gold]) == [200, 200]
-    expect school.tablet_ids() == [green.id]
-  })
-}
-
-test "the admin's keys outlast a hand-over of the admin's own class" {
-  with_server(() => {
-    (class, bo) = (add_class("admin", logged_in("admin")), new_teacher("bo"))
-    green = new_tablet(class)
-    handed = try_hand_over(class.teacher, class.path, bo.id)
-    expect handed.int_at("ended_tablets") == 0 and key_statuses([green]) == [200]
-  })
-}
-
-test "a hand-over to the same teacher ends nothing, and nor does one that fails" {
-  with_server(() => {
-    school = new_school()
-    same = school.hand_to(school.ann.id)
-    expect same.status() == 200 and same.int_at("ended_tablets") == 0
-    expect school.hand_to("nobody").status() == 409
-    expect try_hand_over(school.admin, "/classes/99", "nobody").status() == 404
-    expect key_statuses([school.red, school.blue]) == [200, 200]
-    expect school.hand_to(school.bo.id).int_at("ended_tablets") == 2
-  })
-}
-
-test "handing a class back doesn't bring its keys back" {
-  with_server(() => {
-    school = new_school()
-    _ = school.hand_to(school.bo.id)
-    pink = new_tablet(taught_by(school.class, "bo"))
-    expect school.hand_to(school.ann.id).int_at("ended_tablets") == 1
-    expect key_statuses([school.red, school.blue, pink]) == [401, 401, 401]
-  })
-}
-
-test "Postgres refuses a hand-over that leaves a teacher's key, and a key that it can't tie to one" {
-  with_server(() => {
-    school = new_school()
-    expect run_sql(
-      "update class set teacher_id = (select id from st_member where name = 'bo')"
-    ) fails error.Error { status: 409, .. }
-    expect run_sql("""
-      insert into st_key (id, sum, holder, maker, kind, scopes, name, made)
-      select 'stray', 'stray', holder, maker, kind, scopes, name, made from st_key limit 1
-      """) fails error.Error { status: 500, .. }
-    expect school.ann.client.get("{school.class.path}/tablets").int_at("items.size") == 2
-  })
-}
-
-fn School.try_adding_tablet(self) -> Reply {
-  @ann.client.post("{@class.path}/tablets", `{"name":"Pink","password":"ann's password"}`)
-}
-
-// `end_keys` is a call that ends Ann's keys. Red's first answer is held up as it's saved,
-// and its second is let in before that call and arrives after it.
-fn School.expect_no_late_answer(self, end_keys: concurrent fn() -> Reply) {
-  // After 3 s the library checks the key again itself, and asks for a retry.
-  (delay, refusal) = each((2500ms, 401), (10s, 503))
-  slow = TestTablet { id: @red.id, client: @red.client.with_slow_body(delay) }
-  replies = race_to_write("answer", i => {
-    if i == 0 { return @answer(@red, "held up", 7) }
-    if i == 1 { return @answer(slow, "on its way", 7) }
-    wait(300ms)
-    ended = end_keys()
-    expect test_db.rows("select id from answer") == [["held up"]]
-    ended
-  })
-
-  expect replies[0].status() == 200 and replies[1].status() == refusal
-  expect @answer(@red, "on its way", 7).status() == 401
-  expect replies[2].int_at("ended_tablets") == 2
-  expect test_db.rows("select id from answer") == [["held up"]]
-}
-
-// Ann adds one tablet just before that call and one just after, while both are held up.
-fn School.expect_no_late_tablet(self, refusal: Int, end_keys: concurrent fn() -> Reply) {
-  replies = race_to_write("st_key", i => {
-    wait(300ms * i)
-    if i == 1 { end_keys() } else { @try_adding_tablet() }
-  })
-
-  expect replies[1].int_at("ended_tablets") == 3 and replies[2].status() == refusal
-  expect as_user("Pink").with_login(replies[0], token_at: "key").get("/students").status() == 401
-  expect @tablet_ids().is_empty()
-}
-
-test "no answer is saved through a key once the hand-over that ended it has been answered" {
-  with_server(() => {
-    school = new_school()
-    school.expect_no_late_answer(() => school.hand_to(school.bo.id))
-  })
-}
-
-test "a tablet that's added during a hand-over is refused, or ended with the rest" {
-  with_server(() => {
-    school = new_school()
-    school.expect_no_late_tablet(404, () => school.hand_to(school.bo.id))
-  })
-}
-
-test "a class and its keys are handed over together, whatever fails" {
-  set_time_limit(5m)
-  with_server(() => {
-    school = new_school()
-    handed = simulate(() => school.hand_to(school.bo.id))
-    expect becomes_true(2m, () => school.bo.client.get("/classes").end is :status(200))
-    is_bos = school.bo.client.get("/classes").int_at("items.size") == 1
-    if handed.end is :status(200) { expect is_bos }
-    expect key_statuses([school.red, school.blue]) == if is_bos { [401, 401] } else { [200, 200] }
-  })
-}
-
-fn School.reset_ann(self, body: Str) -> Reply { @admin.post("/teachers/{@ann.id}/reset", body) }
-
-test "the admin can shut out a thief who added a key with a stolen password" {
-  with_server(() => {
-    school = new_school()
-    thiefs = new_tablet(taught_by(school.class, "ann"))
-    expect school.reset_ann(`{"end_tablets":true}`).status() == 201
-    expect thiefs.client.get("/students").status() == 401
-    expect school.answer(thiefs, "a", 7).status() == 401
-  })
-}
-
-test "an ordinary reset ends no keys" {
-  body = each("", "\{}", `{"end_tablets":false}`)
-  with_server(() => {
-    school = new_school()
-    reset = school.reset_ann(body)
-    expect reset.status() == 201
-    expect reset.body
-      == json.object()
-        .put("id", school.ann.id)
-        .put("name", "ann")
-        .put("role", 0)
-        .put("disabled", false)
-        .put("invited", true)
-        .put("guest", false)
-        .put("unconfirmed", false)
-        .put("ended_tablets", 0)
-        .put("code", reset.text_at("code"))
-        .finish()
-    expect key_statuses([school.red, school.blue]) == [200, 200]
-  })
-}
-
-test "a reset can end all of the keys that the teacher added, for good, and no others" {
-  with_server(() => {
-    school = new_school()
-    green = new_tablet(taught_by(school.class, "admin"))
-    gold = new_tablet(add_class("ann", school.ann.client))
-    pink = new_tablet(add_class("bo", school.bo.client))
-    reset = school.reset_ann(`{"end_tablets":true}`)
-    expect reset.status() == 201 and reset.int_at("ended_tablets") == 3
-
-    tablets = [copy school.red, copy school.blue, gold, copy green, pink]
-    expect key_statuses(tablets) == [401, 401, 401, 200, 200]
-    _ = joined("ann", reset)
-    expect key_statuses(tablets) == [401, 401, 401, 200, 200]
-    expect school.tablet_ids() == [green.id]
-  })
-}
-
-test "a reset with a bad field is refused, and resets nothing" {
-  with_server(() => {
-    school = new_school()
-    for value in [`"yes"`, `"true"`, "1", "null"] {
-      refused = school.reset_ann("\{\"end_tablets\":{value}}")
-      expect refused.status() == 400 and refused.contains("end_tablets")
-    }
-
-    for body in [`{"end_tablet":true}`, "true", "end_tablets=true"] {
-      expect school.reset_ann(body).status() == 400
-    }
-
-    expect school.ann.client.get("/classes").status() == 200
-    expect key_statuses([school.red, school.blue]) == [200, 200]
-  })
-}
-
-test "no answer is saved through a key once the reset that ended it has been answered" {
-  with_server(() => {
-    school = new_school()
-    school.expect_no_late_answer(() => school.reset_ann(`{"end_tablets":true}`))
-  })
-}
-
-test "a tablet that's added during a reset is refused, or ended with the rest" {
-  with_server(() => {
-    school = new_school()
-    school.expect_no_late_tablet(401, () => school.reset_ann(`{"end_tablets":true}`))
-  })
-}
-
-test "a key is counted once when a hand-over, a reset and its revoking meet" {
-  first = each(0..3)
-  with_server(() => {
-    school = new_school()
-    replies = race_to_write("st_key", i => {
-      wait(300ms * ((i + 3 - first) % 3))
-      match i {
-        0 => school.hand_to(school.bo.id)
-        1 => school.reset_ann(`{"end_tablets":true}`)
-        else => school.admin.delete("{school.class.path}/tablets/{school.red.id}")
-      }
-    })
-
-    counts = [replies[0].int_at("ended_tablets"), replies[1].int_at("ended_tablets")]
-    expect counts == [[2, 0], [0, 2], [1, 0]][first]
-    expect key_statuses([school.red, school.blue]) == [401, 401]
-  })
-}
-
-// The new password is the same as the old, so that the other helpers can go on using it.
-fn renew_password(client: TestClient, name: Str, end_tablets: Bool) -> Reply {
-  try_change_password(client, "{name}'s password", "{name}'s password", end_tablets)
 }
 
 test "a change of password can end the keys that the caller added, and no others" {
@@ -560,16 +253,6 @@ test "in older data, an admin's change of password ends the keys that they had a
   })
 }
 
-test "Postgres refuses an admin's key that isn't recorded as theirs" {
-  with_server(() => {
-    _ = new_tablet(add_class("admin", logged_in("admin")))
-    expect run_sql("""
-      insert into st_key (id, sum, holder, maker, kind, scopes, name, made)
-      select 'stray', 'stray', holder, maker, kind, scopes, name, made from st_key
-      """) fails error.Error { status: 500, .. }
-  })
-}
-
 type Step =
   | add
   | add_as_admin
@@ -719,5 +402,29 @@ test "just the keys that should work do, whatever happens to the classes and the
       model.expect_keys()
       if step is not :add | :add_as_admin { expect saved_progress() == before }
     }
+  })
+}
+
+test "Postgres refuses a hand-over that leaves a teacher's key, and a key that it can't tie to one" {
+  with_server(() => {
+    school = new_school()
+    expect run_sql(
+      "update class set teacher_id = (select id from st_member where name = 'bo')"
+    ) fails error.Error { status: 409, .. }
+    expect run_sql("""
+      insert into st_key (id, sum, holder, maker, kind, scopes, name, made)
+      select 'stray', 'stray', holder, maker, kind, scopes, name, made from st_key limit 1
+      """) fails error.Error { status: 500, .. }
+    expect school.ann.client.get("{school.class.path}/tablets").int_at("items.size") == 2
+  })
+}
+
+test "Postgres refuses an admin's key that isn't recorded as theirs" {
+  with_server(() => {
+    _ = new_tablet(add_class("admin", logged_in("admin")))
+    expect run_sql("""
+      insert into st_key (id, sum, holder, maker, kind, scopes, name, made)
+      select 'stray', 'stray', holder, maker, kind, scopes, name, made from st_key
+      """) fails error.Error { status: 500, .. }
   })
 }

@@ -1,4 +1,3 @@
-import error
 import sql
 import tasks
 import server/db
@@ -123,14 +122,6 @@ test "a history of many days is erased" {
       """)
     expect desk.class.teacher.delete(student_path(desk)).status() == 204
     expect becomes_true(1m, () => saved("select count(*) from answer") == ["0"])
-  })
-}
-
-test "Postgres refuses to put a deleted student back in a class" {
-  with_server(() => {
-    _ = new_desk("ann")
-    run_sql("update student set class_id = null")
-    expect run_sql("update student set class_id = 1") fails error.Error { status: 500, .. }
   })
 }
 

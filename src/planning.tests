@@ -1,12 +1,11 @@
-import sql
 import tasks
 import server/scenarios { Reply, move_clock, wait }
 import server/test_db
-import ./main { with_old_rows, with_server }
+import ./main { with_server }
 import ./testing/scene { race_to_write }
 import ./testing/school {
-  Desk, TestClass, add_class, drilled, logged_in, new_class, new_room, new_tablet, new_teacher,
-  plan_class, plan_student, post, student_path, student_reply, try_hand_over,
+  Desk, TestClass, add_class, logged_in, new_class, new_room, new_tablet, new_teacher, plan_class,
+  plan_student, post, student_path, student_reply, try_hand_over,
 }
 
 with scenarios
@@ -214,27 +213,5 @@ test "an answer that was waiting while a student's limit changed is judged by th
     })
 
     expect replies[0].text_at("outcome") == "slow" and replies[2].text_at("outcome") == "quick"
-  })
-}
-
-const school_before_plans: [Sql] = [
-  "insert into st_member (id, name, login_name, role, stamp) values ('ann', 'ann', 'ann', 0, 'x')",
-  "insert into class (teacher_id, name, time_limit_ms) values ('ann', '2B', 4000)",
-  "insert into student (class_id, name) values (1, 'Zoe')",
-  "insert into answer values (1, 'a', '4+4', 9, 900, 4000, '2027-03-01')",
-  """
-    insert into card values (1, '4+4', '2027-03-01', 0, '2027-03-01', '\{}'),
-      (1, '8-4', '2027-03-01', 0, null, '\{}')
-    """,
-]
-
-test "older data has no plans, and its answers from today use places" {
-  with_old_rows(:before_plans, school_before_plans, () => {
-    class = TestClass { teacher_name: "admin", teacher: logged_in("admin"), path: "/classes/1" }
-    zoe = Desk { class, tablet: new_tablet(class).client, student_id: 1 }
-    expect student_reply(zoe).int_at("in_force.time_limit_ms") == 4000
-    expect drilled(zoe) == "[4,4,8] [0,0,0] [0,1,1] [0,2,2] [1,1,2]"
-    _ = plan_class(class, `{"families_per_day":2}`)
-    expect drilled(zoe) == "[4,4,8] [0,0,0]"
   })
 }

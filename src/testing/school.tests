@@ -71,6 +71,14 @@ pub fn new_student(class: TestClass, name: Str) -> Int {
   class.teacher.post("{class.path}/students", json.object().put("name", name).finish()).int_at("id")
 }
 
+pub fn names_in(listed: Reply) -> List<Text> {
+  List.filled_by(listed.int_at("items.size"), i => listed.text_at("items.{i}.name"))
+}
+
+pub fn names(class: TestClass) -> List<Text> {
+  names_in(class.teacher.get("{class.path}/students"))
+}
+
 pub data TestTablet { id: Text, client: TestClient }
 
 pub fn new_tablet(class: TestClass) -> TestTablet {

@@ -185,27 +185,6 @@ test "of three answers that are counted before any is saved, one gets the day's 
   })
 }
 
-test "a student's answers are deleted with them" {
-  with_server(() => {
-    desk = new_desk("ann")
-    _ = post(desk, "a", "3+5", 8)
-    expect desk.class.teacher.delete("{desk.class.path}/students/{desk.student_id}").status() == 204
-    expect post(desk, "b", "3+5", 8).status() == 404
-    expect becomes_true(1m, () => saved_answers() == 0)
-  })
-}
-
-test "deleting a class deletes its students' answers and cards, and no others" {
-  with_server(() => {
-    (anns, bos) = (new_desk("ann"), new_desk("bo"))
-    _ = (post(anns, "a", "3+5", 8), post(bos, "a", "4+4", 8))
-    expect anns.class.teacher.delete(anns.class.path).status() == 204
-    expect becomes_true(1m, () => test_db.rows("select id from student").size == 1)
-    expect test_db.rows("select fact from answer") == [["4+4"]]
-    expect test_db.rows("select fact from card order by fact") == [["4+4"], ["8-4"]]
-  })
-}
-
 type Hours = Int where 0 <= it <= 30
 data Try { after_hours: Hours, is_sum: Bool, is_right: Bool, is_quick: Bool }
 

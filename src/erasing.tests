@@ -6,8 +6,8 @@ import server/test_db
 import ./main { with_server }
 import ./testing/scene { race_to_write, run_sql, statuses }
 import ./testing/school {
-  Desk, add_class, desk_in, fact_by_fact, logged_in, move_to, new_desk, new_student, new_teacher,
-  post, student_path,
+  Desk, add_class, desk_in, fact_by_fact, logged_in, move_to, new_desk, new_room, new_student,
+  new_teacher, plan_class, plan_student, post, student_path, try_hand_over,
 }
 
 with scenarios
@@ -40,6 +40,43 @@ fn with_answers_held<R: Copy + Owned>(calls: concurrent fn() -> R) -> R {
 
 fn saved(query: Sql) -> List<Text> {
   test_db.rows(query).map(row => copy (row[0] else "null")).sorted()
+}
+
+test "a student's answers are deleted with them" {
+  with_server(() => {
+    desk = new_desk("ann")
+    _ = post(desk, "a", "3+5", 8)
+    expect desk.class.teacher.delete(student_path(desk)).status() == 204
+    expect post(desk, "b", "3+5", 8).status() == 404
+    expect becomes_true(1m, () => saved("select id from answer").is_empty())
+  })
+}
+
+test "deleting a class deletes its students' answers and cards, and no others" {
+  with_server(() => {
+    (anns, bos) = (new_desk("ann"), new_desk("bo"))
+    _ = (post(anns, "a", "3+5", 8), post(bos, "a", "4+4", 8))
+    expect anns.class.teacher.delete(anns.class.path).status() == 204
+    expect becomes_true(1m, () => test_db.rows("select id from student").size == 1)
+    expect test_db.rows("select fact from answer") == [["4+4"]]
+    expect test_db.rows("select fact from card order by fact") == [["4+4"], ["8-4"]]
+  })
+}
+
+test "a class's new teacher can delete it or a student, whose plans go at once and rows later" {
+  with_server(() => {
+    (room, bo) = (new_room(), new_teacher("bo"))
+    _ = plan_class(room.class, `{"topics":["doubles"]}`)
+    _ = plan_student(room.zoe, `{"time_limit_ms":6000}`)
+    _ = plan_student(room.max, `{"families_per_day":3}`)
+    expect try_hand_over(logged_in("admin"), room.class.path, bo.id).status() == 200
+    for path in [student_path(room.zoe), copy room.class.path] {
+      expect bo.client.delete(path).status() == 204
+      expect bo.client.get("{path}/plan").status() == 404
+    }
+
+    expect becomes_true(1m, () => saved("select id from student").is_empty())
+  })
 }
 
 test "a class or a student is deleted within 5 seconds, however long their answers take to erase" {

@@ -1,6 +1,5 @@
 import tasks
 import server/scenarios { Reply, move_clock, wait }
-import server/test_db
 import ./main { with_server }
 import ./testing/scene { race_to_write }
 import ./testing/school {
@@ -174,12 +173,6 @@ test "plans are for the class's teacher and the admin, and go with the class whe
       expect ann.get(path).status() == 404 and ann.put(path, "\{}").status() == 404
       expect bo.client.get(path).body == saved
     }
-
-    expect bo.client.delete(student_path(room.zoe)).status() == 204
-    expect bo.client.get("{student_path(room.zoe)}/plan").status() == 404
-    expect bo.client.delete(room.class.path).status() == 204
-    expect bo.client.get("{room.class.path}/plan").status() == 404
-    expect test_db.rows("select id from student").is_empty()
   })
 }
 

@@ -1,8 +1,9 @@
-// Compares the server with a slow model of plans, which is written from the rules in NOTES.md and
-// shares no code with topics.stet, plan.stet or drill.stet.
+// Compares the server with a slow model of the drill, which is written from the rules in NOTES.md
+// and shares no code with topics.stet, plan.stet or drill.stet.
 import json
 import time { Date }
 import server/scenarios { move_clock }
+import ./facts { Family }
 import ./main { with_server }
 import ./progress { Answer, Outcome, Progress }
 import ./testing/in_memory { fact }

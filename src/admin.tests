@@ -31,6 +31,15 @@ test "reset-admin shuts out a thief who changed the admin's password, and nobody
   })
 }
 
+test "reset-admin ignores the case of the admin's name" {
+  with_server(() => {
+    admin = logged_in("admin")
+    expect run_command("ADMIN_NAME=ADMIN ADMIN_PASSWORD='a fresh start' reset-admin").exit_code == 0
+    expect admin.get("/classes").status() == 401
+    expect try_login("admin", "a fresh start").status() == 200
+  })
+}
+
 // Every table that a reset or an ordinary start could write.
 fn saved_accounts() -> List<List<Text?>> {
   test_db.rows("select * from st_member order by id")

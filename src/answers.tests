@@ -6,6 +6,7 @@ import ./main { with_server }
 import ./testing/scene { expect_one_winner, race_to_write, run_sql, skip_to, statuses }
 import ./testing/school {
   Desk, TestClass, add_class, desk_in, logged_in, new_desk, new_student, new_tablet, post,
+  student_path,
 }
 
 with scenarios
@@ -46,6 +47,33 @@ test "a pass is wrong, and a malformed answer isn't saved" {
     expect saved_answers() == 0
     passed = tablet.post("/students/1/answers", `{"id":"a","fact":"0+0","answer":null,"took_ms":9}`)
     expect passed.text_at("outcome") == "wrong"
+  })
+}
+
+test "a time and an answer are whole numbers that fit 64 bits" {
+  with_server(() => {
+    desk = new_desk("ann")
+    for body in [
+      `{"id":"a","fact":"3+5","answer":8,"took_ms":1800.5}`,
+      `{"id":"a","fact":"3+5","answer":8,"took_ms":9223372036854775808}`,
+      `{"id":"a","fact":"3+5","answer":8.5,"took_ms":900}`,
+      `{"id":"a","fact":"3+5","answer":9223372036854775808,"took_ms":900}`,
+    ] {
+      expect (body, desk.tablet.post("/students/1/answers", body).status()) == (body, 400)
+    }
+
+    expect desk.class.teacher.get("{student_path(desk)}/progress").json_at("items") == "[]"
+    expect post(desk, "a", "3+5", 8, took_ms: 9223372036854775807).text_at("outcome") == "slow"
+    expect post(desk, "b", "3+5", 8, took_ms: 0).text_at("outcome") == "quick"
+    expect post(desk, "c", "3+5", -8).text_at("outcome") == "wrong"
+  })
+}
+
+test "an answer's id has at most 100 bytes" {
+  with_server(() => {
+    desk = new_desk("ann")
+    ids = ["a".repeat(100), "é".repeat(50), "a".repeat(101), "é".repeat(51)]
+    expect statuses(ids.map(id => post(desk, id, "3+5", 8))) == [200, 200, 400, 400]
   })
 }
 

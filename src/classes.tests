@@ -1,8 +1,8 @@
 import tasks
-import server/scenarios { anonymous }
+import server/scenarios { Reply, anonymous }
 import ./main { with_server }
 import ./testing/scene { expect_one_winner, race_to_write, run_sql }
-import ./testing/school { logged_in, new_teacher, try_hand_over }
+import ./testing/school { logged_in, new_class, new_teacher, try_hand_over }
 
 with scenarios
 
@@ -52,6 +52,25 @@ test "a teacher has at most 200 classes, even if several are added at once" {
       simulate(only: [], () => tasks.map_index(3, _ => ann.post("/classes", `{"name":"2B"}`)))
     expect replies.count(reply => reply.status() == 201) == 1
     expect replies.count(reply => reply.contains("too_many_classes")) == 2
+  })
+}
+
+fn class_ids(listed: Reply) -> List<Int> {
+  List.filled_by(listed.int_at("items.size"), i => listed.int_at("items.{i}.id"))
+}
+
+test "classes are listed 200 at a time" {
+  set_time_limit(5m)
+  with_server(() => {
+    (_, bo, admin) = (new_class("ann"), new_teacher("bo").client, logged_in("admin"))
+    for _ in 0..200 { expect bo.post("/classes", `{"name":"2C"}`).status() == 201 }
+    bos = bo.get("/classes")
+    expect class_ids(bos) == List.filled_by(200, i => i + 2) and not bos.body.contains("next")
+
+    first = admin.get("/classes")
+    expect class_ids(first) == List.filled_by(200, i => i + 1)
+    rest = admin.get("/classes?after={first.text_at("next")}")
+    expect class_ids(rest) == [201] and not rest.body.contains("next")
   })
 }
 

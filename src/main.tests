@@ -2,6 +2,7 @@
 // can reach `main`. The tests' other helpers are in testing/.
 import sql
 import server/db { Schema }
+import server/scenarios { anonymous, set_peer }
 import server/test_db
 
 const test_settings: [Str] = [
@@ -24,4 +25,12 @@ pub table OldBuild             | migration_count: Size {
 pub fn with_old_rows(build: OldBuild, inserts: [Sql], scene: fn()) {
   steps = database.Migrations.steps[..build.migration_count]
   test_db.run(main, steps, settings: test_settings, inserts: inserts, scene)
+}
+
+test "the health check needs no token, and doesn't look at the database" with scenarios {
+  with_server(() => {
+    expect anonymous().get("/healthz").status() == 200
+    set_peer("sql", :down)
+    expect anonymous().get("/healthz").status() == 200
+  })
 }

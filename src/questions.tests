@@ -224,3 +224,24 @@ test "a review keeps the last place if it's shaky, or if something isn't mastere
     expect drilled(ivy) == "[0,2,2] [0,0,0]"
   })
 }
+
+test "only the families in the plan count toward having mastered all that's started" {
+  with_server(() => {
+    desk = new_desk("ann")
+    _ = post(desk, "missed", "9+9", 17)
+    for day in ["Monday", "Tuesday", "Wednesday"] {
+      recall_family(desk, day, "0+0")
+      move_clock(24h)
+    }
+
+    move_clock(24h)
+    for (topic, families) in [
+      ("doubles", "[9,9,18]"),
+      ("within 3", "[0,1,1]"),
+      ("0+0", "[0,0,0]"),
+    ] {
+      _ = plan_class(desk.class, "\{\"topics\":[\"{topic}\"],\"families_per_day\":1}")
+      expect drilled(desk) == families
+    }
+  })
+}

@@ -1,3 +1,4 @@
+import json
 import tasks
 import server/scenarios
 import ./main { with_server }
@@ -14,6 +15,16 @@ test "a teacher adds, renames and removes students, who are listed by name" {
     expect class.teacher.patch("{class.path}/students/{zoe}", `{"name":"Zoë"}`).status() == 200
     expect class.teacher.delete("{class.path}/students/{max}").status() == 204
     expect class.teacher.get("{class.path}/students").json_at("items") == `[{"id":1,"name":"Zoë"}]`
+  })
+}
+
+test "a student's name has at most 100 characters" {
+  with_server(() => {
+    class = new_class("ann")
+    for (size, status) in [(100, 201), (101, 400)] {
+      body = json.object().put("name", "é".repeat(size)).finish()
+      expect class.teacher.post("{class.path}/students", body).status() == status
+    }
   })
 }
 
@@ -70,6 +81,15 @@ test "that goes for other alphabets, and however an accent was typed" {
         "анна",
         "Ян",
       ],
+    )
+  )
+}
+
+test "ß is ss and Æ is ae, and digits and apostrophes go by their code points" {
+  with_server(
+    () => expect_listed(
+      ["Kit 2", "Kit 10", "Strauß", "Strauss", "Afi", "Æsa", "Ada", "Oates", "O'Hara"],
+      ["Ada", "Æsa", "Afi", "Kit 10", "Kit 2", "O'Hara", "Oates", "Strauß", "Strauss"],
     )
   )
 }

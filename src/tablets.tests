@@ -1,7 +1,7 @@
 import server/scenarios { anonymous, as_user, wait }
 import ./main { with_server }
 import ./testing/scene { expect_one_winner, race_to_write, statuses }
-import ./testing/school { add_class, new_class, new_student, new_tablet }
+import ./testing/school { add_class, new_class, new_student, new_tablet, new_teacher }
 
 with scenarios
 
@@ -21,6 +21,15 @@ test "a tablet isn't a teacher, and a teacher isn't a tablet" {
     expect tablet.get("{class.path}/students").status() == 401
     expect tablet.post("/classes", `{"name":"2B"}`).status() == 401
     expect class.teacher.get("/students").status() == 401
+  })
+}
+
+test "a class's list of tablets says who added each" {
+  with_server(() => {
+    ann = new_teacher("ann")
+    class = add_class("ann", ann.client)
+    _ = new_tablet(class)
+    expect ann.client.get("{class.path}/tablets").text_at("items.0.added_by") == ann.id
   })
 }
 

@@ -136,3 +136,22 @@ test "a teacher can be removed only if they have no class" {
     expect bo.client.post("/classes", `{"name":"2C"}`).status() == 401
   })
 }
+
+test "the list of teachers has `shut` in place of `disabled`" {
+  with_server(() => {
+    _ = new_teacher("ann")
+    listed = logged_in("admin").get("/teachers")
+    expect listed.text_at("items.1.name") == "ann" and listed.json_at("items.1.shut") == "false"
+    expect not listed.contains("disabled")
+  })
+}
+
+test "the admin can't reset or remove themselves" {
+  with_server(() => {
+    admin = logged_in("admin")
+    path = "/teachers/{admin.get("/teachers").text_at("items.0.id")}"
+    for refused in [admin.post("{path}/reset", ""), admin.delete(path)] {
+      expect refused.status() == 403 and refused.text_at("code") == "outranked"
+    }
+  })
+}

@@ -137,6 +137,10 @@ pub Migrations is db.Schema {
           admin_id text not null)
         """,
     ),
+    // key_is_teachers_or_admins lets in an admin's key that has no row in admin_key, which came
+    // later. Their change of password would miss such a key, so this stricter rule asks for the
+    // row. The older one stays, since a step that has run can't be edited. It also still does a
+    // job: it refuses a teacher's key that's recorded as an admin's, which a hand-over would miss.
     db_rules.on_insert(
       "key_has_its_adder",
       "st_key",

@@ -77,12 +77,10 @@ fn invite_again(admin: Staff<Text>, edit tx: Tx, reset: Reset) -> Response {
   // first, or a key that's being added could be missed.
   members.set_password(edit tx, id, members.no_password(), members.as_staff(admin), accounts)
 
-  var ended_tablets = 0
-  if reset.options.end_tablets {
-    // A teacher has keys only to their own classes, since a hand-over ends the others.
-    for class in access.lock_classes_taught_by(admin, edit tx, id) {
-      ended_tablets += class.revoke_teacher_keys(edit tx)
-    }
+  ended_tablets = if reset.options.end_tablets {
+    access.revoke_keys_of(admin, edit tx, id)
+  } else {
+    0
   }
 
   code = auth.new_token()

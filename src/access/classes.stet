@@ -42,37 +42,33 @@ pub Teacher is verbs.Caller<Text> {
 // over during one. The class, its students and its keys can't be changed without one.
 pub check Managing { classroom: Classroom }
 
-// It fails with 404 if the class was deleted or handed over since the teacher was let in.
-pub fn Teacher.lock_class(self, edit tx: Tx) -> Managing {
-  id = error.found(
-    tx.one<Int>("select id from {classes_of(@signed_in)} where id = {@classroom.id} for update")
-  )
-  Managing { classroom: Classroom { id } }
+// Every lock on a class is taken here. They go in the order of their ids, so that two changes which
+// each lock several can't deadlock.
+fn lock_classes(edit tx: Tx, classes: sql.Writable<Classes, sql.Everyone>) -> List<Managing> {
+  ids = tx.all<Int>("select id from {classes} order by id for update")
+  ids.map(id => Managing { classroom: Classroom { id } })
 }
 
-// Locks the teacher's class and another, in the order of their ids, so that opposite moves can't
-// deadlock. It fails with 404 unless the teacher reaches both.
+// It fails with 404 unless that class is among those that were locked.
+fn locked_class(locked: [Managing], id: Int) -> Managing {
+  error.found(locked.first_where(class => class.classroom.id == id))
+}
+
+// It fails with 404 if the class was deleted or handed over since the teacher was let in.
+pub fn Teacher.lock_class(self, edit tx: Tx) -> Managing {
+  locked = lock_classes(edit tx, classes_of(@signed_in).where("id = {@classroom.id}"))
+  locked_class(locked, @classroom.id)
+}
+
+// Locks the teacher's class and another. It fails with 404 unless the teacher reaches both.
 pub fn Teacher.lock_class_and(self, edit tx: Tx, other_id: Int) -> (Managing, Managing) {
-  ids = tx.all<Int>("""
-    select id from {classes_of(@signed_in)} where id in ({@classroom.id}, {other_id})
-    order by id for update
-    """)
-  if not ids.has(@classroom.id) or not ids.has(other_id) { fail error.not_found() }
-  (
-    Managing { classroom: Classroom { id: @classroom.id } },
-    Managing { classroom: Classroom { id: other_id } },
-  )
+  locked =
+    lock_classes(edit tx, classes_of(@signed_in).where("id in ({@classroom.id}, {other_id})"))
+  (locked_class(locked, @classroom.id), locked_class(locked, other_id))
 }
 
 pub fn lock_any_class(_: Staff<Text>, edit tx: Tx, class_id: Int) -> Managing {
-  id = error.found(tx.one<Int>("select id from {Classes.rows()} where id = {class_id} for update"))
-  Managing { classroom: Classroom { id } }
-}
-
-pub fn lock_classes_taught_by(_: Staff<Text>, edit tx: Tx, teacher_id: Str) -> List<Managing> {
-  tx.all<Int>(
-    "select id from {Classes.rows()} where teacher_id = {teacher_id} order by id for update"
-  ).map(id => Managing { classroom: Classroom { id } })
+  locked_class(lock_classes(edit tx, Classes.rows().where("id = {class_id}")), class_id)
 }
 
 pub fn Managing.class(self) -> sql.Writable<Classes, sql.Everyone> { @classroom.writable_class() }

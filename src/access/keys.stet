@@ -50,7 +50,7 @@ pub fn Managing.revoke_key(self, edit tx: Tx, id: Str) {
   api_keys_sql.revoke_device_keys(edit tx, @classroom.device_id(), id)
 }
 
-// Returns how many there were. It waits for any answers that they're saving.
+// For a hand-over. It returns how many there were, and waits for any answers that they're saving.
 pub fn Managing.revoke_teacher_keys(self, edit tx: Tx) -> Int {
   ids = tx.all<Text>("select key_id from {@teacher_keys()}")
   for id in ids { @revoke_key(edit tx, id) }
@@ -61,19 +61,34 @@ pub fn Managing.revoke_all_keys(self, edit tx: Tx) {
   api_keys_sql.revoke_device_keys(edit tx, @classroom.device_id())
 }
 
+// Revokes every key that the caller added, and returns how many there were.
+pub fn revoke_own_keys(edit tx: Tx, caller: SignedIn<Text>) -> Int {
+  revoke_keys_added_by(edit tx, caller.id, classes_of(caller))
+}
+
+// The same, for a teacher whom the admin resets.
+pub fn revoke_keys_of(_: Staff<Text>, edit tx: Tx, teacher_id: Str) -> Int {
+  revoke_keys_added_by(edit tx, teacher_id, Classes.rows().where("teacher_id = {teacher_id}"))
+}
+
 data AddedKey is sql.Row { key_id: Text, class_id: Int }
 
-// Revokes every key that the caller added, and returns how many there were. It waits for any
-// answers that they're saving.
-pub fn revoke_own_keys(edit tx: Tx, caller: SignedIn<Text>) -> Int {
+// `reached` is the classes that the adder reaches. They have keys to no others, since a hand-over
+// ends a teacher's. It waits for any answers that the keys are saving.
+fn revoke_keys_added_by(
+  edit tx: Tx,
+  adder_id: Str,
+  reached: sql.Writable<Classes, sql.Everyone>,
+) -> Int {
   // Keys only change under their class's lock, so none of these can end meanwhile and count twice.
-  _ = tx.all<Int>("select id from {classes_of(caller)} order by id for update")
+  locked = Map.of(lock_classes(edit tx, reached), class => (class.classroom.id, class))
   keys = tx.all<AddedKey>("""
-    select key_id, class_id from {TeacherKeys.rows()} where teacher_id = {caller.id}
-    union all select key_id, class_id from {AdminKeys.rows()} where admin_id = {caller.id}
+    select key_id, class_id from {TeacherKeys.rows()} where teacher_id = {adder_id}
+    union all select key_id, class_id from {AdminKeys.rows()} where admin_id = {adder_id}
     """)
   for key in keys {
-    Managing { classroom: Classroom { id: key.class_id } }.revoke_key(edit tx, key.key_id)
+    class = locked.get(key.class_id) else panic("whoever added a key reaches its class")
+    class.revoke_key(edit tx, key.key_id)
   }
 
   keys.size

@@ -57,26 +57,22 @@ data StudentRow is sql.Row { name: Text, own_plan: OwnPlan }
 
 const student_columns: Sql = "name, topics, families_per_day, time_limit_ms"
 
-// Another class's student gets 404, as if they didn't exist.
+// Another class's student isn't found, and gets 404 as if they didn't exist.
+fn Classroom.enrolled(self, id: Int, take found: StudentRow?) -> Enrolled {
+  StudentRow { name, own_plan } = error.found(found)
+  Enrolled { id, name, own_plan, classroom: self }
+}
+
 pub fn Classroom.student(self, edit tx: Tx, id: Int) -> Enrolled {
-  found =
-    error.found(tx.one<StudentRow>("select {student_columns} from {@students()} where id = {id}"))
-  Enrolled { id, name: found.name, own_plan: found.own_plan, classroom: Classroom { id: @id } }
+  @enrolled(id, tx.one<StudentRow>("select {student_columns} from {@students()} where id = {id}"))
 }
 
 // A student who is locked until the commit, so that their answers are recorded one at a time.
 pub check Answering { pub readonly student: Enrolled }
 
 pub fn Classroom.lock_student(self, edit tx: Tx, id: Int) -> Answering {
-  found = error.found(tx.one<StudentRow>("""
+  found = tx.one<StudentRow>("""
     select {student_columns} from {@writable_students()} where id = {id} for update
-    """))
-  Answering {
-    student: Enrolled {
-      id,
-      name: found.name,
-      own_plan: found.own_plan,
-      classroom: Classroom { id: @id },
-    },
-  }
+    """)
+  Answering { student: @enrolled(id, found) }
 }

@@ -58,7 +58,7 @@ fn change_class(teacher: Teacher, edit tx: Tx, patch: http.Patch<Choices>) -> Cl
 fn delete_class(teacher: Teacher, edit tx: Tx) {
   managing = teacher.lock_class(edit tx)
   managing.revoke_all_keys(edit tx)
-  _ = erasing.delete_students(edit tx, managing)
+  erasing.delete_all_students(edit tx, managing)
   tx.must_change("delete from {managing.class()}")
 }
 

@@ -17,12 +17,19 @@ Erasures is jobs_sql.Queue<Text> {
   Value = Deleted
 }
 
-// Deletes one of the class's students, or with no id, all of them. Returns how many there were. No
-// route reaches them once this commits.
-pub fn delete_students(edit tx: Tx, class: Managing, id: Int? = none) -> Int {
-  ids = class.drop_students(edit tx, id)
-  if not ids.is_empty() { Erasures {}.add(edit tx, "school", Deleted { ids }) }
-  ids.size
+// No route reaches the student once this commits. It fails with 404 if they aren't in the class.
+pub fn delete_student(edit tx: Tx, class: Managing, id: Int) {
+  class.drop_student(edit tx, id)
+  erase_later(edit tx, [id])
+}
+
+pub fn delete_all_students(edit tx: Tx, class: Managing) {
+  ids = class.drop_all_students(edit tx)
+  if not ids.is_empty() { erase_later(edit tx, ids) }
+}
+
+fn erase_later(edit tx: Tx, take ids: List<Int>) {
+  Erasures {}.add(edit tx, "school", Deleted { ids })
 }
 
 // One at a time, which leaves the database's other connections for answers. A server starts its own

@@ -61,7 +61,8 @@ claim never uses access.Answering.answers except [answers.add_answer, answers.fi
 claim never uses access.Answering.cards except [cards.save_family]
 
 // No other code takes a student out of their class, since that could leave them unerased.
-claim never uses access.Managing.drop_students except [erasing.delete_students]
+claim never uses access.Managing.drop_student except [erasing.delete_student]
+claim never uses access.Managing.drop_all_students except [erasing.delete_all_students]
 
 fn add_routes(edit router: http.Router<Text>) {
   teachers.add_routes(edit router)

@@ -93,5 +93,5 @@ fn move_student(teacher: Teacher, edit tx: Tx, id: Int, class_id: Int) -> Managi
 
 fn remove_student(teacher: Teacher, edit tx: Tx, id: Int) {
   class = teacher.lock_class(edit tx)
-  if erasing.delete_students(edit tx, class, id) == 0 { fail error.not_found() }
+  erasing.delete_student(edit tx, class, id)
 }

@@ -28,15 +28,23 @@ pub fn Managing.send_student(self, edit tx: Tx, id: Int, to: Managing) {
   tx.must_change("update {leaving} set class_id = {to.classroom.id} where id = {id}")
 }
 
-// Takes one student out of the class, or with no id, all of them, and returns their ids. It waits
-// for any answers that are being saved. Routes only reach students through a class, so they're
-// gone.
-pub fn Managing.drop_students(self, edit tx: Tx, id: Int?) -> List<Int> {
-  leaving =
-    Students.rows().restrict_to("class_id = {@classroom.id}", after_write: "class_id is null")
-  tx.execute_all<Int>(
-    "update {leaving} set class_id = null where id = coalesce({id}, id) returning id"
+// Routes only reach students through a class, so one who is taken out of theirs is gone. That waits
+// for any answer of theirs that's being saved.
+fn Managing.students_to_drop(self) -> sql.Writable<Students, sql.Everyone> {
+  Students.rows().restrict_to("class_id = {@classroom.id}", after_write: "class_id is null")
+}
+
+// It fails with 404 if they aren't in the class.
+pub fn Managing.drop_student(self, edit tx: Tx, id: Int) {
+  dropped = tx.execute_one<Int>(
+    "update {@students_to_drop()} set class_id = null where id = {id} returning id"
   )
+  if dropped is none { fail error.not_found() }
+}
+
+// Returns their ids.
+pub fn Managing.drop_all_students(self, edit tx: Tx) -> List<Int> {
+  tx.execute_all<Int>("update {@students_to_drop()} set class_id = null returning id")
 }
 
 // They're waiting to be erased.

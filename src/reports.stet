@@ -73,59 +73,87 @@ type Only = planned
 data Download { only: Only? }
 Download is http.Query { null_is_none = false }
 
-// For report cards: a row for each student, and a column for each family, or only for those that
-// are in someone's plan.
+// For report cards: a row for each student.
 fn download_class(teacher: Teacher, edit tx: Tx, asked: Download) -> http.Response {
-  by_plan = asked.only == :planned
   learners = class_progress(edit tx, teacher)
-  columns = facts.families.filter(
-    family => not by_plan or learners.any(learner => learner.planned.has(family))
-  )
+  columns = if asked.only == :planned { planned_columns(learners) } else { all_columns() }
 
   var sheet = csv.Writer.for_people(',', [:general, :words])
-  for title in ["id", "student", "families mastered", "facts mastered"] { sheet.write_cell(title) }
-  if by_plan {
-    for title in ["families planned", "planned families mastered"] { sheet.write_cell(title) }
-  }
-
-  for family in columns { sheet.write_cell("{family}") }
+  for column in columns { sheet.write_cell(column.title) }
   sheet.end_row()
-
   for learner in learners {
-    known = learner.known
-    sheet.write_cell("{learner.student.id.value}")
-    sheet.write_cell(learner.student.name)
-    sheet.write_cell("{facts.families.count(family => known.has_mastered_family(family))}")
-    sheet.write_cell("{known.cards.count((_, card) => card.is_mastered())}")
-    if by_plan {
-      sheet.write_cell("{learner.planned.size}")
-      sheet.write_cell("{learner.planned_mastered()}")
-    }
-
-    for family in columns {
-      sheet.write_cell(
-        standing(known, family, is_left_out: by_plan and not learner.planned.has(family))
-      )
-    }
-
+    for column in columns { sheet.write_cell(column.cell(learner)) }
     sheet.end_row()
   }
 
   sheets.download("class-{teacher.classroom.id}-progress.csv", sheet)
 }
 
+data Column { title: Text, cell: fn(Learner) -> Text }
+
+fn all_columns() -> List<Column> {
+  first_columns()
+    + facts.families.map(family => Column { title: "{family}", cell: standing(_, family) })
+}
+
+// Only the families that are in someone's plan have a column.
+fn planned_columns(learners: [Learner]) -> List<Column> {
+  counts: List<Column> = [
+    Column { title: "families planned", cell: families_planned },
+    Column { title: "planned families mastered", cell: planned_families_mastered },
+  ]
+  families = facts.families
+    .filter(family => learners.any(learner => learner.planned.has(family)))
+    .map(family => Column { title: "{family}", cell: standing_in_plan(_, family) })
+  first_columns() + counts + families
+}
+
+fn first_columns() -> List<Column> {
+  [
+    Column { title: "id", cell: student_id },
+    Column { title: "student", cell: student_name },
+    Column { title: "families mastered", cell: families_mastered },
+    Column { title: "facts mastered", cell: facts_mastered },
+  ]
+}
+
+fn student_id(learner: Learner) -> Text { "{learner.student.id.value}" }
+fn student_name(learner: Learner) -> Text { learner.student.name }
+
+fn families_mastered(learner: Learner) -> Text {
+  "{facts.families.count(family => learner.known.has_mastered_family(family))}"
+}
+
+fn facts_mastered(learner: Learner) -> Text {
+  "{learner.known.cards.count((_, card) => card.is_mastered())}"
+}
+
+fn families_planned(learner: Learner) -> Text { "{learner.planned.size}" }
+fn planned_families_mastered(learner: Learner) -> Text { "{learner.planned_mastered()}" }
+
 // Mastery comes first, so a slip on the day doesn't take it off a report card.
-fn standing(known: Progress, family: Family, is_left_out: Bool) -> Literal {
+fn standing(learner: Learner, family: Family) -> Text {
   // A report card says that a family is mastered exactly when each of its facts is.
-  claim (result == "mastered") == every fact in family.facts() { known.has_mastered(fact) }
+  claim (result == "mastered") == every fact in family.facts() { learner.known.has_mastered(fact) }
+  claim result != "not planned"
+
+  if learner.known.has_mastered_family(family) { return "mastered" }
+  if learner.known.is_shaky(family) { return "shaky" }
+  if learner.known.has_started(family) { "learning" } else { "not started" }
+}
+
+fn standing_in_plan(learner: Learner, family: Family) -> Text {
+  claim (result == "mastered") == every fact in family.facts() { learner.known.has_mastered(fact) }
 
   // A plan never hides work that a student has done.
-  claim (result == "not planned") == (is_left_out and not known.has_started(family))
+  claim (result == "not planned")
+    == (not learner.planned.has(family) and not learner.known.has_started(family))
 
-  if known.has_mastered_family(family) { return "mastered" }
-  if known.is_shaky(family) { return "shaky" }
-  if known.has_started(family) { return "learning" }
-  if is_left_out { "not planned" } else { "not started" }
+  if learner.planned.has(family) or learner.known.has_started(family) {
+    standing(learner, family)
+  } else {
+    "not planned"
+  }
 }
 
 data FactReport { fact: Fact, is_mastered: Bool, quick_days: List<Date>, missed_on: Date? }

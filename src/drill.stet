@@ -1,12 +1,11 @@
-// Chooses what a student should see next.
+// Chooses what a student should see next. Each claim is a rule, unless its comment calls it a step,
+// which only helps to prove one.
+import ./daily_number { Places, has_caught_up, has_new }
 import ./facts { Fact, Family }
 import ./progress { Day, Progress }
 
 // A student with this many shaky families in their plan is given no new ones.
 const most_shaky = 5
-
-// A student's daily number, and the families that they've answered today, planned or not.
-pub data Places { per_day: Size, used_by: Set<Family> }
 
 // Today's families in order. It's empty when the student is done for the day.
 pub fn families_for(
@@ -17,16 +16,16 @@ pub fn families_for(
 ) -> List<Family> {
   proved require planned.all_distinct(family => family)
 
+  // It's the ready families, shortened if there's a daily number. So their rules are its rules too.
   spec ready = ready_families(student, planned, today)
   claim result
-    == if places is not some(daily) {
-      ready
-    } else if has_caught_up(student, planned) {
-      with_a_new_family(student, ready, daily)
+    == if places is some(daily) {
+      daily_number.shorten(ready, daily, student, planned)
     } else {
-      those_that_fit(ready, daily)
+      ready
     }
 
+  // It keeps to the plan, and lists no family twice.
   claim every family in result { planned.has(family) }
   claim result.all_distinct(family => family)
 
@@ -43,13 +42,6 @@ pub fn families_for(
       or every family in result { student.is_shaky(family) or daily.used_by.has(family) }
   }
 
-  // A shaky family never gives up its place.
-  claim if places is some(daily) {
-    every family in those_that_fit(ready, daily) {
-      if student.is_shaky(family) { result.has(family) }
-    }
-  }
-
   // However low the number, a planned family that was missed today can be put right.
   claim every family in planned {
     if places is some(daily) and daily.used_by.has(family) and student.is_due(family, today) {
@@ -59,104 +51,7 @@ pub fn families_for(
 
   families = ready_families(student, planned, today)
   daily = places else return families
-  started = planned.filter(family => student.has_started(family))
-  if started.all(family => student.has_mastered_family(family)) {
-    with_a_new_family(student, families, daily)
-  } else {
-    those_that_fit(families, daily)
-  }
-}
-
-spec fn has_caught_up(student: Progress, planned: [Family]) -> Bool {
-  every family in planned {
-    if student.has_started(family) { student.has_mastered_family(family) }
-  }
-}
-
-spec fn has_new(student: Progress, families: [Family]) -> Bool {
-  any family in families { not student.has_started(family) }
-}
-
-// Those that fit, except that the first new family takes the last free place if it needs to, unless
-// that place's review is shaky.
-fn with_a_new_family(student: Progress, ready: [Family], places: Places) -> List<Family> {
-  proved require ready.all_distinct(family => family)
-  proved require every i in 0..ready.size {
-    every j in 0..i { may_precede(student, ready[j], ready[i]) }
-  }
-
-  spec fits = those_that_fit(ready, places)
-
-  // Nothing changes unless a new family is waiting, and none fits.
-  claim if has_new(student, fits) or not has_new(student, ready) { result == fits }
-
-  claim if has_new(student, ready) and not has_new(student, result) {
-    every family in result { student.is_shaky(family) or places.used_by.has(family) }
-  }
-
-  // Only the first new family can gain a place, and only the last free place can change hands.
-  claim every family in result {
-    fits.has(family) or ready.first_where(one => not student.has_started(one)) == family
-  }
-
-  claim every i, family in fits {
-    result.has(family)
-      or (not student.is_shaky(family)
-        and not places.used_by.has(family)
-        and every j in i + 1..fits.size { places.used_by.has(fits[j]) })
-  }
-
-  claim every family in ready {
-    if places.used_by.has(family) { result.has(family) }
-  }
-
-  claim result.size == fits.size and result.all_distinct(family => family)
-  claim result.count(family => not places.used_by.has(family))
-    <= fits.count(family => not places.used_by.has(family))
-
-  claim every i in 0..result.size {
-    every j in 0..i { appears_before(ready, result[j], result[i]) }
-  }
-
-  var kept = those_that_fit(ready, places)
-  if kept.any(family => not student.has_started(family)) { return kept }
-  first_new = ready.first_where(family => not student.has_started(family)) else return kept
-  last_free = kept.find_last_where(family => not places.used_by.has(family)) else return kept
-  if student.is_shaky(kept[last_free]) { return kept }
-  _ = kept.remove(last_free)
-  kept.push(first_new)
-  kept
-}
-
-fn those_that_fit(ready: [Family], places: Places) -> List<Family> {
-  spec others = ready.filter(family => not places.used_by.has(family))
-  spec left = max(places.per_day - places.used_by.size, 0)
-  claim result.filter(family => not places.used_by.has(family)) == others[..min(left, others.size)]
-  claim every family in ready {
-    if places.used_by.has(family) { result.has(family) }
-  }
-
-  claim every family in result { ready.has(family) }
-  claim if ready.all_distinct(family => family) { result.all_distinct(family => family) }
-  claim every i in 0..result.size {
-    every j in 0..i { appears_before(ready, result[j], result[i]) }
-  }
-
-  var kept = List<Family>(), free = places.per_day - places.used_by.size
-  for at, family in ready {
-    spec passed = ready[..at].filter(one => not places.used_by.has(one))
-
-    invariant free == places.per_day - places.used_by.size - min(left, passed.size)
-
-    if places.used_by.has(family) {
-      kept.push(family)
-    } else if free > 0 {
-      kept.push(family)
-      free -= 1
-    }
-  }
-
-  kept
+  daily_number.shorten(families, daily, student, planned)
 }
 
 // The drill with no daily number: the shaky families that are due, the other reviews from the most
@@ -164,6 +59,7 @@ fn those_that_fit(ready: [Family], places: Places) -> List<Family> {
 fn ready_families(student: Progress, planned: [Family], today: Day) -> List<Family> {
   proved require planned.all_distinct(family => family)
 
+  // A step toward the rule in `families_for` that a drill keeps to the plan.
   claim every family in result { planned.has(family) }
 
   // No planned review that's due is left out, and none is asked for early.
@@ -171,9 +67,7 @@ fn ready_families(student: Progress, planned: [Family], today: Day) -> List<Fami
     if student.has_started(family) { result.has(family) == student.is_due(family, today) }
   }
 
-  // No family is listed twice.
-  claim result.all_distinct(family => family)
-
+  // They're in the order that `may_precede` gives.
   claim every i in 0..result.size {
     every j in 0..i { may_precede(student, result[j], result[i]) }
   }
@@ -187,6 +81,7 @@ fn ready_families(student: Progress, planned: [Family], today: Day) -> List<Fami
     }
   }
 
+  // The families that haven't been started are just those of `new_families`.
   claim every family: Family {
     if not student.has_started(family) {
       result.has(family) == new_families(student, planned).has(family)
@@ -204,13 +99,10 @@ fn ready_families(student: Progress, planned: [Family], today: Day) -> List<Fami
 // The sort is stable, so ties stay in the plan's order.
 fn reviews(student: Progress, planned: [Family], today: Day) -> List<Family> {
   proved require planned.all_distinct(family => family)
+
+  // Both of these are steps toward the rules of `ready_families`.
   claim every family: Family {
     result.has(family) == (planned.has(family) and student.is_due(family, today))
-  }
-
-  claim result.all_distinct(family => family)
-  claim every i in 0..result.size {
-    every j in 0..i { may_precede(student, result[j], result[i]) }
   }
 
   claim every i in 0..result.size {
@@ -245,11 +137,6 @@ fn new_families(student: Progress, planned: [Family]) -> List<Family> {
   spec shaky = planned.count(family => student.is_shaky(family))
   spec unseen = planned.filter(family => not student.has_started(family))
   claim result == unseen[..min(max(5 - shaky, 0), unseen.size)]
-  claim every family in result { planned.has(family) and not student.has_started(family) }
-  claim result.all_distinct(family => family)
-  claim if result.is_empty() and shaky < 5 {
-    every family in planned { student.has_started(family) }
-  }
 
   room = most_shaky - planned.count(family => student.is_shaky(family))
   if room <= 0 { return [] }

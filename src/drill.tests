@@ -1,4 +1,5 @@
 import random
+import ./daily_number { Places }
 import ./progress { Outcome }
 import ./testing/in_memory { answer_family, answer_to, fact }
 

@@ -1,5 +1,5 @@
 // Compares the server with a slow model of the drill, which is written from the rules in NOTES.md
-// and shares no code with topics.stet, plan.stet or drill.stet.
+// and shares no code with topics.stet, plan.stet, drill.stet or daily_number.stet.
 import json
 import time { Date }
 import server/scenarios { move_clock }

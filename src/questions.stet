@@ -7,7 +7,8 @@ import ./access
 import ./answers
 import ./calendar
 import ./cards
-import ./drill { Places }
+import ./daily_number { Places }
+import ./drill
 import ./facts { Fact }
 import ./planning
 

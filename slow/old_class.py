@@ -4,24 +4,16 @@ takes minutes, so the gate doesn't run this. Run it on an empty database:
 
     stet build && DATA=$(mktemp -d) kit/bin/with-database slow/old_class.py tmp/main
 """
-import http.client
-import json
 import os
-import subprocess
 import sys
 import threading
 import time
 import uuid
 from concurrent.futures import ThreadPoolExecutor
 
-PASSWORD = "correct horse battery"
-PORT = int(os.environ.get("PORT", 8091))
-SETTINGS = {
-    "SCHOOL_TIME_ZONE": "Europe/London",
-    "ADMIN_NAME": "admin",
-    "ADMIN_PASSWORD": PASSWORD,
-    "PORT": str(PORT),
-}
+sys.path.append(os.path.join(os.path.dirname(__file__), "..", "test"))
+from harness import PASSWORD, ask, call, new_teacher, psql, running_server
+
 ANSWERS_EACH = 250 * 100
 
 # In the order that they'd arrive, so that no student's answers are together on the disk.
@@ -30,40 +22,6 @@ WRITE_HISTORY = """
     select student.id, gen_random_uuid()::text, '3+5', 8, 900, 3000, current_date - 251 + day
     from generate_series(1, 250) day, generate_series(1, 100) n, student
     order by day, n, student.id"""
-
-
-def send(token, method, path, body=None):
-    headers = {"content-type": "application/json"}
-    if token:
-        headers["authorization"] = f"Bearer {token}"
-    connection = http.client.HTTPConnection("127.0.0.1", PORT, timeout=60)
-    try:
-        connection.request(method, path, None if body is None else json.dumps(body), headers)
-        reply = connection.getresponse()
-        return reply.status, reply.read()
-    finally:
-        connection.close()
-
-
-def call(*request):
-    status, text = send(*request)
-    assert status < 300, (request[1:3], status, text)
-    return json.loads(text or "null")
-
-
-def psql(statement):
-    command = ["psql", "-Atq", "-c", statement, os.environ["DATABASE_URL"]]
-    return subprocess.run(command, check=True, capture_output=True, text=True).stdout.strip()
-
-
-def wait_until_up(server):
-    for _ in range(600):
-        assert server.poll() is None, "the server stopped"
-        try:
-            return send(None, "GET", "/healthz")
-        except ConnectionError:
-            time.sleep(0.1)
-    raise AssertionError("the server didn't start")
 
 
 class Class:
@@ -81,7 +39,7 @@ class Class:
         while not stop.wait(pause) and (not replies or replies[-1][0] == 200):
             answer = {"id": str(uuid.uuid4()), "fact": "3+5", "answer": 8, "took_ms": 900}
             began = time.monotonic()
-            status, _ = send(self.key, "POST", f"/students/{student}/answers", answer)
+            status, _ = ask(self.key, "POST", f"/students/{student}/answers", answer)
             replies.append((status, time.monotonic() - began))
         return replies
 
@@ -92,14 +50,14 @@ class Class:
 
 def delete_and_wait(teacher, old, kept):
     began = time.monotonic()
-    status, _ = send(teacher, "DELETE", old.path)
+    status, _ = ask(teacher, "DELETE", old.path)
     took = time.monotonic() - began
     print(f"the delete got {status} after {took:.2f} s", flush=True)
     assert status == 204 and took < 5
     assert [listed["id"] for listed in call(teacher, "GET", "/classes")["items"]] == [kept.id]
     for route in ["students", "tablets", "plan", "progress", "progress.csv"]:
-        assert send(teacher, "GET", f"{old.path}/{route}")[0] == 404
-    assert send(old.key, "GET", "/students")[0] == 401
+        assert ask(teacher, "GET", f"{old.path}/{route}")[0] == 404
+    assert ask(old.key, "GET", "/students")[0] == 401
 
     while int(psql("select count(*) from student")) > len(kept.students):
         assert time.monotonic() - began < 900, "the class wasn't erased"
@@ -108,10 +66,7 @@ def delete_and_wait(teacher, old, kept):
 
 
 def run_school():
-    admin = call(None, "POST", "/login", {"name": "admin", "password": PASSWORD})["token"]
-    code = call(admin, "POST", "/teachers", {"name": "ann"})["code"]
-    call(None, "POST", "/join", {"code": code, "password": PASSWORD})
-    ann = call(None, "POST", "/login", {"name": "ann", "password": PASSWORD})["token"]
+    ann = new_teacher("ann")["token"]
     old, kept = Class(ann, "2B", 200), Class(ann, "2C", 180)
     psql(WRITE_HISTORY)
     psql("vacuum analyze answer")
@@ -136,15 +91,5 @@ def run_school():
     assert kept.saved_answers() == len(kept.students) * ANSWERS_EACH + len(replies)
 
 
-def main():
-    with open(os.path.join(os.environ["DATA"], "server.log"), "w") as log:
-        server = subprocess.Popen([sys.argv[1]], env={**os.environ, **SETTINGS}, stderr=log)
-        try:
-            wait_until_up(server)
-            run_school()
-        finally:
-            server.terminate()
-            server.wait()
-
-
-main()
+with running_server(sys.argv[1], os.path.join(os.environ["DATA"], "server.log")):
+    run_school()

@@ -1,9 +1,8 @@
 #!/usr/bin/env python3
 """Runs the built server: an admin who added every tablet of 400 classes changes their password."""
 import os
-import subprocess
 
-from classroom import PASSWORD, SETTINGS, ask, call, timed, wait_until_up
+from harness import PASSWORD, ask, call, log_in, psql, running_server, timed
 
 # Adding a key hashes a password, so they're written straight to the database.
 FILL_WITH_KEYS = """
@@ -18,9 +17,9 @@ FILL_WITH_KEYS = """
 
 
 def end_keys():
-    admin = call(None, "POST", "/login", {"name": "admin", "password": PASSWORD})["token"]
+    admin = log_in("admin")["token"]
     call(admin, "POST", "/teachers", {"name": "ann"})
-    subprocess.run(["psql", "-q", "-c", FILL_WITH_KEYS, os.environ["DATABASE_URL"]], check=True)
+    psql(FILL_WITH_KEYS)
     keys = ["tablet_1_1", "tablet_400_200"]
     assert [ask(key, "GET", "/students")[0] for key in keys] == [200, 200]
 
@@ -30,12 +29,5 @@ def end_keys():
     assert [ask(key, "GET", "/students")[0] for key in keys] == [401, 401]
 
 
-with open("server.log", "w") as log:
-    settings = {**os.environ, **SETTINGS}
-    server = subprocess.Popen([os.environ["PROGRAM"]], env=settings, stdout=log, stderr=log)
-    try:
-        wait_until_up(server)
-        end_keys()
-    finally:
-        server.terminate()
-        server.wait()
+with running_server(os.environ["PROGRAM"]):
+    end_keys()

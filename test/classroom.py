@@ -3,16 +3,16 @@
 the longest plans and moved, the most keys that one teacher can add are ended, and the admin is
 reset."""
 import csv
-import http.client
 import io
-import json
 import os
 import subprocess
-import time
 from concurrent.futures import ThreadPoolExecutor
 
-PASSWORD = "correct horse battery"
-SETTINGS = {"SCHOOL_TIME_ZONE": "Europe/London", "ADMIN_NAME": "admin", "ADMIN_PASSWORD": PASSWORD}
+from harness import (
+    PASSWORD, SETTINGS, ask, call, fill_quota, id_unless_full, log_in, new_teacher, psql,
+    running_server, send, timed,
+)
+
 MASTER_EVERYTHING = """
     delete from card;
     insert into card (student_id, fact, due, gap, missed_on, quick_days)
@@ -41,45 +41,6 @@ for a in range(11):
         SOLUTIONS[f"{a + b}-{b}"] = a
 
 
-class Conflict(Exception):
-    pass
-
-
-def ask(token, method, path, body=None):
-    headers = {"content-type": "application/json"}
-    if token:
-        headers["authorization"] = f"Bearer {token}"
-    connection = http.client.HTTPConnection("127.0.0.1", int(os.environ["PORT"]), timeout=60)
-    try:
-        connection.request(method, path, None if body is None else json.dumps(body), headers)
-        reply = connection.getresponse()
-        return reply.status, reply.read().decode("utf-8-sig")
-    finally:
-        connection.close()
-
-
-def send(token, method, path, body=None):
-    status, text = ask(token, method, path, body)
-    if status == 409:
-        raise Conflict(json.loads(text)["code"])
-    assert status < 300, (method, path, status, text)
-    return text
-
-
-def call(*request):
-    return json.loads(send(*request))
-
-
-def wait_until_up(server):
-    for _ in range(600):
-        assert server.poll() is None, "the server stopped"
-        try:
-            return send(None, "GET", "/healthz")
-        except ConnectionError:
-            time.sleep(0.1)
-    raise AssertionError("the server didn't start")
-
-
 def drill(key, student):
     """Answers what the server asks until it has asked every fact."""
     answered = set()
@@ -91,29 +52,6 @@ def drill(key, student):
             assert call(key, "POST", f"/students/{student}/answers", answer)["outcome"] == "quick"
             answered.add(fact)
     assert call(key, "GET", f"/students/{student}/next")["items"] == []
-
-
-def timed(what, work):
-    began = time.monotonic()
-    result = work()
-    print(f"{what}: {time.monotonic() - began:.2f} s")
-    return result
-
-
-def fill_quota(teacher, path, refusal):
-    """Sends 260 additions, thirty at a time, and returns the ids of the 200 that fit."""
-
-    def add(_):
-        try:
-            return call(teacher, "POST", path, {"name": "é" * 100})["id"]
-        except Conflict as conflict:
-            assert conflict.args == (refusal,), conflict
-            return None
-
-    with ThreadPoolExecutor(30) as pool:
-        ids = [added for added in pool.map(add, range(260)) if added is not None]
-    assert len(ids) == 200, (path, len(ids))
-    return ids
 
 
 def download(teacher, path, query=""):
@@ -141,7 +79,7 @@ def plan_class(teacher, path, students, key):
     assert [student["planned_mastered"] for student in report["items"]] == [66] * 200
 
     # Everything is due, and a student has the most answers on whichever day it is at the school.
-    subprocess.run(["psql", "-q", "-c", FILL_THE_DAY, os.environ["DATABASE_URL"]], check=True)
+    psql(FILL_THE_DAY)
     busiest = f"/students/{min(students)}/next"
     items = timed("longest drill", lambda: call(key, "GET", busiest))["items"]
     assert [item["family"] for item in items] == saved["in_force"]["families"][:65]
@@ -154,11 +92,8 @@ def move_class(teacher, home, away, students):
 
     def move(student, old, new):
         body = {"name": "é" * 100, "class_id": new}
-        try:
-            return call(teacher, "PATCH", f"/classes/{old}/students/{student}", body)["id"]
-        except Conflict as conflict:
-            assert conflict.args == ("too_many_students",), conflict
-            return None
+        address = f"/classes/{old}/students/{student}"
+        return id_unless_full("too_many_students", teacher, "PATCH", address, body)
 
     def listed(class_id):
         items = call(teacher, "GET", f"/classes/{class_id}/students")["items"]
@@ -188,7 +123,7 @@ def move_class(teacher, home, away, students):
 
 
 def run_class():
-    teacher = call(None, "POST", "/login", {"name": "admin", "password": PASSWORD})["token"]
+    teacher = log_in("admin")["token"]
     home, away = fill_quota(teacher, "/classes", "too_many_classes")[:2]
     path = f"/classes/{home}"
     students = fill_quota(teacher, f"{path}/students", "too_many_students")
@@ -200,7 +135,7 @@ def run_class():
     assert sum(row[4:] == ["learning"] * 66 for row in download(teacher, path)) == 30
 
     # The clock here is real, so the days that mastery takes are written straight to the database.
-    subprocess.run(["psql", "-q", "-c", MASTER_EVERYTHING, os.environ["DATABASE_URL"]], check=True)
+    psql(MASTER_EVERYTHING)
     rows = download(teacher, path)
     assert len(rows) == 200
     assert all(row[2:] == ["66", "242"] + ["mastered"] * 66 for row in rows)
@@ -215,14 +150,12 @@ def run_class():
 
 
 def end_keys():
-    admin = call(None, "POST", "/login", {"name": "admin", "password": PASSWORD})
-    ann = call(admin["token"], "POST", "/teachers", {"name": "ann"})
-    send(None, "POST", "/join", {"code": ann["code"], "password": PASSWORD})
-    anns = call(None, "POST", "/login", {"name": "ann", "password": PASSWORD})["token"]
-    handed, kept = fill_quota(anns, "/classes", "too_many_classes")[:2]
+    admin = log_in("admin")
+    ann = new_teacher("ann")
+    handed, kept = fill_quota(ann["token"], "/classes", "too_many_classes")[:2]
 
     # Adding a key hashes a password, so 40,000 are written straight to the database.
-    subprocess.run(["psql", "-q", "-c", FILL_WITH_KEYS, os.environ["DATABASE_URL"]], check=True)
+    psql(FILL_WITH_KEYS)
     assert call(f"tablet_{kept}_1", "GET", "/students")["items"] == []
 
     hand_over = ("PUT", f"/classes/{handed}/teacher", {"teacher_id": admin["id"]})
@@ -234,7 +167,7 @@ def end_keys():
 
 
 def reset_admin(program, settings):
-    token = call(None, "POST", "/login", {"name": "admin", "password": PASSWORD})["token"]
+    token = log_in("admin")["token"]
     longest = " é" * 1365 + " "  # 4,096 bytes
     command = [*program, "reset-admin"]
     subprocess.run(command, env={**settings, "ADMIN_PASSWORD": longest}, check=True, timeout=60)
@@ -244,7 +177,7 @@ def reset_admin(program, settings):
 
 
 def main():
-    program, settings = [os.environ["PROGRAM"]], {**os.environ, **SETTINGS}
+    program, settings = [os.environ["PROGRAM"]], SETTINGS
     on_mars = {**settings, "SCHOOL_TIME_ZONE": "Mars"}
     refused = subprocess.run(program, env=on_mars, capture_output=True, timeout=60)
     assert refused.returncode == 2 and b"SCHOOL_TIME_ZONE" in refused.stderr, refused
@@ -252,20 +185,12 @@ def main():
     # There's no admin before the first start, and being told so doesn't create any tables.
     early = subprocess.run([*program, "reset-admin"], env=settings, capture_output=True, timeout=60)
     assert early.returncode == 2 and b"no admin has that name" in early.stderr, early
-    tables = ["psql", "-Atc", "select count(*) from pg_stat_user_tables", settings["DATABASE_URL"]]
-    assert subprocess.check_output(tables) == b"0\n"
+    assert psql("select count(*) from pg_stat_user_tables") == "0"
 
-    with open("server.log", "w") as log:
-        server = subprocess.Popen(program, env=settings, stdout=log, stderr=log)
-        try:
-            wait_until_up(server)
-            run_class()
-            end_keys()
-            reset_admin(program, settings)
-        finally:
-            server.terminate()
-            server.wait()
+    with running_server(os.environ["PROGRAM"]):
+        run_class()
+        end_keys()
+        reset_admin(program, settings)
 
 
-if __name__ == "__main__":
-    main()
+main()

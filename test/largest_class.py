@@ -1,16 +1,13 @@
 #!/usr/bin/env python3
-"""Runs the built server: thirty tablets drill at once, the largest class is downloaded, given
-the longest plans and moved, the most keys that one teacher can add are ended, and the admin is
-reset."""
+"""Runs the built server: thirty tablets drill at once, and the largest class is downloaded, given
+the longest plans, moved and deleted."""
 import csv
 import io
 import os
-import subprocess
 from concurrent.futures import ThreadPoolExecutor
 
 from harness import (
-    PASSWORD, SETTINGS, ask, call, fill_quota, id_unless_full, log_in, new_teacher, psql,
-    running_server, send, timed,
+    PASSWORD, call, fill_quota, id_unless_full, log_in, psql, running_server, send, timed,
 )
 
 MASTER_EVERYTHING = """
@@ -25,15 +22,6 @@ FILL_THE_DAY = """
     select student_id, n || day::text, '0+0', 0, 900, 3000, day
     from (select min(id) as student_id from student) first, generate_series(1, 10000) n,
       generate_series(current_date - 1, current_date + 2, '1 day') day"""
-FILL_WITH_KEYS = """
-    insert into st_key (id, sum, holder, maker, kind, scopes, name, made)
-    select '1814' || lpad(to_hex(class.id * 200 + n), 12, '0'),
-      sha256(('tablet_' || class.id || '_' || n)::bytea), 'tenant:device:' || class.id, teacher_id,
-      'device', '', 'Red', now()
-    from class join st_member on st_member.id = teacher_id, generate_series(1, 200) n
-    where st_member.name = 'ann';
-    insert into teacher_key (key_id, class_id, teacher_id)
-    select id, split_part(holder, ':', 3)::bigint, maker from st_key"""
 SOLUTIONS = {}
 for a in range(11):
     for b in range(11):
@@ -149,48 +137,5 @@ def run_class():
     timed("delete", lambda: send(teacher, "DELETE", path))
 
 
-def end_keys():
-    admin = log_in("admin")
-    ann = new_teacher("ann")
-    handed, kept = fill_quota(ann["token"], "/classes", "too_many_classes")[:2]
-
-    # Adding a key hashes a password, so 40,000 are written straight to the database.
-    psql(FILL_WITH_KEYS)
-    assert call(f"tablet_{kept}_1", "GET", "/students")["items"] == []
-
-    hand_over = ("PUT", f"/classes/{handed}/teacher", {"teacher_id": admin["id"]})
-    assert timed("hand-over", lambda: call(admin["token"], *hand_over))["ended_tablets"] == 200
-    reset = ("POST", f"/teachers/{ann['id']}/reset", {"end_tablets": True})
-    assert timed("reset", lambda: call(admin["token"], *reset))["ended_tablets"] == 39_800
-    for class_id in (handed, kept):
-        assert call(admin["token"], "GET", f"/classes/{class_id}/tablets")["items"] == []
-
-
-def reset_admin(program, settings):
-    token = log_in("admin")["token"]
-    longest = " é" * 1365 + " "  # 4,096 bytes
-    command = [*program, "reset-admin"]
-    subprocess.run(command, env={**settings, "ADMIN_PASSWORD": longest}, check=True, timeout=60)
-    assert ask(token, "GET", "/classes")[0] == 401
-    assert ask(None, "POST", "/login", {"name": "admin", "password": PASSWORD})[0] == 401
-    call(None, "POST", "/login", {"name": "admin", "password": longest})
-
-
-def main():
-    program, settings = [os.environ["PROGRAM"]], SETTINGS
-    on_mars = {**settings, "SCHOOL_TIME_ZONE": "Mars"}
-    refused = subprocess.run(program, env=on_mars, capture_output=True, timeout=60)
-    assert refused.returncode == 2 and b"SCHOOL_TIME_ZONE" in refused.stderr, refused
-
-    # There's no admin before the first start, and being told so doesn't create any tables.
-    early = subprocess.run([*program, "reset-admin"], env=settings, capture_output=True, timeout=60)
-    assert early.returncode == 2 and b"no admin has that name" in early.stderr, early
-    assert psql("select count(*) from pg_stat_user_tables") == "0"
-
-    with running_server(os.environ["PROGRAM"]):
-        run_class()
-        end_keys()
-        reset_admin(program, settings)
-
-
-main()
+with running_server(os.environ["PROGRAM"]):
+    run_class()

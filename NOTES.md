@@ -49,7 +49,7 @@
 - That download's columns come from the students' plans, so a class with no students has none for families. Its "families mastered" and "facts mastered" count unplanned families too. Any other `only`, even an empty one, gets 400.
 
 **Classes and students**
-- A teacher can add classes until they have 200, a class has at most 200 tablets, and a student at most 10,000 answers a day. More gets 409.
+- A teacher can add classes until they have 200, a class has at most 200 students and 200 tablets, and a student at most 10,000 answers a day. More gets 409.
 - The name of a class, a student or a tablet has 1 to 100 characters, and can't be blank.
 - Classes and students are numbered in order across the school, so an id shows how many were added before it.
 - Another class's students get 404, as does another teacher's class, even for a move to one that's full. A tablet on a teacher's route gets 401, and so does a teacher on a tablet's.
